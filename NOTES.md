@@ -1,0 +1,22 @@
+# Notes
+
+## Open questions about the spec
+- **When is an edit "made" if the editor was opened under one client and saved under the next?**
+  We go by the save. But a stray file that looks like another client's version is held, since
+  filing it would mix two clients. A save that goes *through* the link is not a stray edit, and
+  lands with the client who is active at that moment.
+- **Does "layered" mean by file or by line?** By file. A client either has its own version of a
+  file or gets the default.
+- **Is a killed switch finished or undone?** Neither is needed: it has flipped the link or it
+  hasn't. No later command changes the client unless it's asked to.
+
+## Rules that must always hold
+1. I never have one client's settings at one path and another's at the next: once the links are
+   repaired, all managed paths change client at the same instant.
+2. A stray edit goes to the client who was active when I made it, or is held for me to review. It
+   never goes to another client.
+3. Nothing that I edit while working for a client changes the shared defaults.
+4. No edit is lost, even if I save it in the middle of a switch.
+5. After a kill at any stage, the next command carries on, and the rules above still hold.
+6. A client gets the default of each file until it has its own version, and a new default never
+   replaces a client's own version.
