@@ -1,0 +1,39 @@
+import cli
+import io
+import settings
+import system
+import ./commands
+import ./names { Client }
+import ./problems { Problem }
+
+// Switches all of your settings files from one client to another at once.
+type Command =
+  | new(client: Client)     // create a client's profile
+  | switch(client: Client)  // make a client the active one
+  | current                 // print the active client's name
+
+Command is cli.Cli
+
+fn run(command: Command) {
+  match command {
+    :new(client) => commands.new_client(client)
+    :switch(client) => commands.switch(client)
+    :current => commands.print_current()
+  }
+}
+
+fn main() -> u8 {
+  system.private_file_modes()  // Settings files hold passwords.
+  command = cli.read<Command>("oneclient") catch e { return cli.report(e) }
+  run(command) catch failure {
+    message = match failure {
+      Problem(reason) => reason.message
+      io.Error(reason) => reason.unquoted()
+      settings.Invalid(reason) => "{reason}"
+    }
+
+    return io.report(1, "oneclient: {system.unquoted_line(message)}")
+  }
+
+  0
+}
