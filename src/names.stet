@@ -15,3 +15,27 @@ fn is_word_byte(byte: u8) -> Bool { byte.is_letter() or byte.is_digit() or byte 
 
 expect is_client_name("acme") and is_client_name("3m.co_uk-2") and is_client_name("Müller")
 expect not is_client_name(each("", ".", "..", "../defaults", "a/b", "-x", "a b", "a\n"))
+
+// The absolute path of a settings file.
+pub type Managed = Text where is_plain_path(it)
+
+pub fn is_plain_path(path: Str) -> Bool {
+  below_root = path.strip_prefix("/") else return false
+  not path.has(0) and below_root.split('/').all(name => name is not "" | "." | "..")
+}
+
+expect is_plain_path("/home/ann/.gitconfig") and is_plain_path("/a b/..c")
+expect not is_plain_path(each("", "/", "a/b", "/a/", "/a//b", "/a/./b", "/a/../../defaults/b"))
+
+pub fn folder_of(path: Str) -> Text {
+  (folder, some(_)) = path.cut_last('/') else return "."
+  if folder.is_empty() { "/" } else { folder }
+}
+
+pub fn file_name_of(path: Str) -> Text { path.cut_last('/').1 else path }
+
+pub fn join(folder: Str, name: Str) -> Text { "{folder.trim_suffix("/")}/{name}" }
+
+expect ["/a/b/c", "/a", "a"].map(path => folder_of(path)) == ["/a/b", "/", "."]
+expect ["/a/b/c", "/a", "a"].map(path => file_name_of(path)) == ["c", "a", "a"]
+expect join("/", "a") == "/a" and join("/a", "b") == "/a/b"

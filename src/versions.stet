@@ -1,0 +1,71 @@
+// One version of a settings file, and how to read and write one without following a link.
+import codec
+import file_details
+import io
+import sha256
+import system { FileTime }
+import unix { FileInfo }
+
+pub type Mode = Int where 0 <= it <= 0o777
+
+// Programs such as ssh refuse a file with the wrong mode, so that's part of a version.
+pub data Version { bytes: List<u8>, mode: Mode }
+
+pub fn Version.digest(self) -> Text { codec.hex(sha256.sha256(@bytes)) }
+
+// When a file was made, as the file system recorded it.
+pub data Times {
+  created: FileTime?,  // Some file systems don't record this.
+  written: FileTime,   // the last change to its bytes
+  changed: FileTime,   // the last change of any kind, including a rename
+}
+
+pub data File { version: Version, times: Times }
+
+pub type Found = missing | link(target: Text) | file(File) | other
+
+// Returns what has this name. Fails with :changed if it's a file that changes while it's read.
+pub fn look(path: Path) -> Found {
+  before = file_details.metadata(path, follow: false) else return :missing
+  if before.kind is :link {
+    return :link(system.decode_file_name(file_details.link_target(path)))
+  }
+
+  if before.kind is not :file { return :other }
+
+  file = io.open(path)
+  bytes = file.read_all()
+  after = file_details.metadata_of(file)
+  if not after.is_same_file(before) or after.changed != before.changed {
+    fail io.error(path, :changed)
+  }
+
+  times = Times { created: creation_time(file), written: after.modified, changed: after.changed }
+  :file(File { version: Version { bytes, mode: after.mode & 0o777 }, times })
+}
+
+fn creation_time(file: io.File) -> FileTime? {
+  match FileInfo.id_of(file.handle) {
+    :ok(identity) => identity.created.map(nanos => FileTime.from_nanos(nanos))
+    :unsupported => none
+    :failed(reason) => fail file.error(reason)
+  }
+}
+
+// Like `look`, for a name that may only be a regular file or missing.
+pub fn read(path: Path) -> File? {
+  match look(path) {
+    :file(file) => file
+    :missing => none
+    :link(_) => fail io.error(path, :link)
+    :other => fail io.error(path, :not_file)
+  }
+}
+
+// Writes a file that is about to be renamed into place. Its bytes appear all at once, but its mode
+// comes a moment later.
+pub fn write_draft(path: Path, version: Version) {
+  io.save_private(path, version.bytes)
+  file_details.chmod(path, version.mode)
+  io.sync(path)
+}
