@@ -1,23 +1,23 @@
 // What each command does.
 import ./names { Client }
-import ./problems { problem }
+import ./messages { problem, say }
 import ./store { Store }
 
 pub fn new_client(client: Client) {
   var profiles = store.open()
   if profiles.state.clients.has(client) { fail problem("there's already a client named {client}") }
   profiles.add_client(client)
-  Console.print("created {client}")
+  say("created {client}")
 }
 
 pub fn switch(client: Client) {
   profiles = store.open()
   check_known(profiles, client)
   if store.active_client() != client { profiles.flip(client) }
-  Console.print("now working for {client}")
+  say("now working for {client}")
 }
 
-pub fn print_current() { Console.print(required_client()) }
+pub fn print_current() { say(required_client()) }
 
 fn check_known(profiles: Store, client: Client) {
   if not profiles.state.clients.has(client) { fail problem("there's no client named {client}") }

@@ -4,7 +4,7 @@ import settings
 import system
 import ./commands
 import ./names { Client }
-import ./problems { Problem }
+import ./messages { Problem }
 
 // Switches all of your settings files from one client to another at once.
 type Command =

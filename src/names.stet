@@ -1,5 +1,6 @@
 // The names that the user chooses. Each ends up in a path inside the store, so its type rules out
 // anything that could lead somewhere else.
+import system
 
 pub type Client = Text
   where is_client_name(it),
@@ -39,3 +40,6 @@ pub fn join(folder: Str, name: Str) -> Text { "{folder.trim_suffix("/")}/{name}"
 expect ["/a/b/c", "/a", "a"].map(path => folder_of(path)) == ["/a/b", "/", "."]
 expect ["/a/b/c", "/a", "a"].map(path => file_name_of(path)) == ["c", "a", "a"]
 expect join("/", "a") == "/a" and join("/a", "b") == "/a/b"
+
+// The user chooses which files are managed, and they can be anywhere.
+pub fn on_disk(path: Str) -> Path { system.any_path(path) }

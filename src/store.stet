@@ -1,21 +1,36 @@
 // The folder that holds every profile, and the one link that says which client is active:
 //
 //   current -> clients/NAME/files
-//   state.json                       the clients
-//   clients/NAME/files/              what the client sees
+//   state.json                    the clients, and the edits that are held for review
+//   clients/NAME/files/PATH       what the client sees at PATH
+//   held/NUMBER                   an edit that's held for review
 import file_details
 import io
 import json { Json }
 import settings
 import system
-import ./names { Client }
-import ./problems { problem }
+import ./attribution { Doubt }
+import ./names { Client, Managed }
+import ./messages { problem, say }
+import ./versions { Version }
 
-pub data State { clients: List<Client> = [] }
+pub data HeldEdit { number: Int, path: Managed, doubt: Doubt }
+
+pub data State {
+  clients: List<Client> = [],
+  held: List<HeldEdit> = [],
+  edits_ever_held: Int = 0,  // so that a number is never used twice
+}
+
 State is Json { is_saved = true }
 
 // Other runs of this program wait for as long as a Store exists.
-pub type Store { root: Path, lock: io.Lock, pub readonly state: State }
+pub type Store {
+  pub readonly root: Path,
+  real_root: Text,
+  lock: io.Lock,
+  pub readonly state: State,
+}
 
 fn location() -> Path {
   settings.path("XDG_DATA_HOME/oneclient")
@@ -28,7 +43,7 @@ pub fn open() -> Store {
   io.make_private_folders(root)
   lock = io.lock("{root}/")
   io.sync(root)  // A run that was killed may have left changes that aren't on the disk yet.
-  Store { root, lock, state: read_state("{root}/state.json") }
+  Store { root, real_root: io.real_path(root), lock, state: read_state("{root}/state.json") }
 }
 
 fn read_state(file: Path) -> State {
@@ -44,6 +59,43 @@ pub fn Store.change_state(edit self, change: fn(edit State)) {
 }
 
 fn profile_folder(client: Client) -> Text { "clients/{client}/files" }
+
+fn Store.inside(self, relative: Str) -> Path {
+  @root.inside(relative) else panic("the types of names rule out an invalid path")
+}
+
+pub fn Store.profile_file(self, client: Client, path: Managed) -> Path {
+  @inside("{profile_folder(client)}{path}")
+}
+
+pub fn Store.held_file(self, number: Int) -> Path { "{@root}/held/{number}" }
+
+// What the link at a managed path holds. It's the same for every client.
+pub fn Store.link_target(self, path: Managed) -> Text { "{@real_root}/current{path}" }
+
+// Writes a version to a scratch file, from which it can be renamed to anywhere in the store.
+fn Store.draft(self, version: Version) -> Path {
+  file: Path = "{@root}/draft"
+  versions.write_draft(file, version)
+  file
+}
+
+// Keeps an edit for review. Holding it again, as a run does after a kill, adds nothing.
+pub fn Store.hold(edit self, path: Managed, version: Version, doubt: Doubt) {
+  for held in @state.held {
+    if held.path == path and versions.read(@held_file(held.number))?.version == version { return }
+  }
+
+  number = @state.edits_ever_held + 1
+  io.make_folders("{@root}/held")
+  io.rename(@draft(version), @held_file(number))
+  @change_state(state => {
+    state.held.push(HeldEdit { number, path, doubt })
+    state.edits_ever_held = number
+  })
+
+  say("held an edit of {path} for review as number {number}: {doubt.explanation}")
+}
 
 pub fn Store.add_client(edit self, client: Client) {
   io.make_folders("{@root}/clients/{client}/files")

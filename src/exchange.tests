@@ -1,0 +1,71 @@
+import system { FakeDisk, FakeEnv }
+
+fn ann() -> FakeEnv {
+  var env = FakeEnv.new()
+  env.vars["HOME"] = "/home/ann"
+  env
+}
+
+with Fs, Disk, FileInfo, FileControl = FakeDisk.new(), Env = ann()
+
+const mail: Managed = "/home/ann/.mailrc"
+
+fn version_of(text: Str) -> Version { Version { bytes: copy text.bytes, mode: 0o600 } }
+
+fn held_texts(profiles: Store) -> List<Text> {
+  profiles.state.held.map(held => io.read_text(profiles.held_file(held.number)))
+}
+
+test "the version that was seen is replaced, and nothing is left behind" {
+  var profiles = store.open()
+  io.save(on_disk(mail), "seen")
+  replace(edit profiles, mail, :outside, version_of("seen"), :link)
+  expect versions.look(on_disk(mail)) == :link(profiles.link_target(mail))
+  expect io.list_names("/home/ann") == [".local", ".mailrc"]
+  expect held_texts(profiles).is_empty()
+}
+
+test "a version that wasn't seen is held" {
+  var profiles = store.open()
+  io.save(on_disk(mail), "saved since")
+  replacement: Replacement = each(:link, :nothing, :file(version_of("new")))
+  replace(edit profiles, mail, :outside, version_of("seen"), replacement)
+  expect held_texts(profiles) == ["saved since"]
+}
+
+test "a file stays if it's open for writing, or the disk can't swap" {
+  var profiles = store.open()
+  io.save(on_disk(mail), "seen")
+  Fs.supports_swaps = each(true, false)
+  _writer = if Fs.supports_swaps { some(io.open_to_write(on_disk(mail))) } else { none }
+  expect replace(edit profiles, mail, :outside, version_of("seen"), :link) fails io.Error { .. }
+  expect io.read_text(on_disk(mail)) == "seen"
+  expect io.list_names("/home/ann") == [".local", ".mailrc"]
+}
+
+test "a power cut at any stage doesn't lose a version that wasn't seen" {
+  cut_after = each(0..60)
+  _ = store.open()
+  io.save(on_disk(mail), "saved since")
+  Disk.power_loss_after = cut_after
+  is_done = replace_until_cut()
+  if cut_after == 59 { expect is_done }  // So no stage was left out.
+  Disk.restart(each(0..4))
+
+  var profiles = store.open()
+  finish(edit profiles)
+  is_in_place = versions.look(on_disk(mail)) is :file(_)
+  expect held_texts(profiles) == if is_in_place { [] } else { ["saved since"] }
+  expect io.list_names("/home/ann") == [".local", ".mailrc"]
+}
+
+fn replace_until_cut() -> Bool {
+  {
+    var profiles = store.open()
+    replace(edit profiles, mail, :outside, version_of("seen"), :link)
+  } catch _ {
+    return false
+  }
+
+  true
+}

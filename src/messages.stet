@@ -1,0 +1,10 @@
+// What the user is told.
+import printf
+
+// Why a command couldn't go on.
+pub data Problem { message: Text }
+
+pub fn problem(message: Str) -> Problem { Problem { message } }
+
+// Prints a line, which may have a file's name in it.
+pub fn say(line: Str) { Console.print(printf.replace_control_chars(line)) }
