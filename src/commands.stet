@@ -1,5 +1,9 @@
 // What each command does.
-import ./names { Client }
+import io
+import ./exchange
+import ./layers
+import ./names { Client, Managed, on_disk }
+import ./versions { Version }
 import ./messages { problem, say }
 import ./store { Store }
 
@@ -15,6 +19,48 @@ pub fn switch(client: Client) {
   check_known(profiles, client)
   if store.active_client() != client { profiles.flip(client) }
   say("now working for {client}")
+}
+
+pub fn add(arguments: [Text]) {
+  var profiles = store.open()
+  client = required_client()
+  paths = arguments.map(argument => resolve(argument))
+  var additions = Map<Managed, Version>()
+  for path in paths {
+    if not profiles.state.managed.has(path) { additions[path] = read_addition(profiles, path) }
+  }
+
+  for path, version in additions {
+    layers.put(edit profiles, client, path, layers.own(profiles, client, path)?.version, version)
+  }
+
+  profiles.change_state(state => state.managed.append(additions.keys()))
+  for path, version in additions {
+    exchange.replace(edit profiles, path, :outside, version, :link)
+  }
+
+  for path in paths { say("managing {path}") }
+}
+
+fn read_addition(profiles: Store, path: Managed) -> Version {
+  if io.is_within(on_disk(names.folder_of(path)), profiles.root) {
+    fail problem("{path} is inside oneclient's own folder")
+  }
+
+  if names.file_name_of(path) == exchange.slot_name { fail problem("{path} is oneclient's own") }
+  exchange.check_closed(on_disk(path))
+  match versions.look(on_disk(path)) {
+    :file(file) => file.version
+    :missing => fail io.error(on_disk(path), :missing)
+    :link(_) | :other => fail problem("{path} isn't a regular file")
+  }
+}
+
+// Gives a file one spelling, by resolving its folder but not its own name, which may be our link.
+fn resolve(argument: Str) -> Managed {
+  folder = io.real_path(on_disk(names.folder_of(argument)))
+  Managed.of(names.join(folder, names.file_name_of(argument)))
+    else fail problem("{argument} doesn't name a file")
 }
 
 pub fn print_current() { say(required_client()) }

@@ -12,6 +12,8 @@ import ./names { Client, Managed, on_disk }
 import ./store { Store }
 import ./versions { Version }
 
+pub const slot_name = ".oneclient-slot"
+
 // Either the managed path itself, or a client's version of it. The defaults aren't a Side, so
 // nothing here can change them.
 pub type Side = outside | profile(Client)
@@ -34,7 +36,7 @@ fn Exchange.target(self, profiles: Store) -> Path {
 // The slot has to be on the same file system as the target.
 fn Exchange.slot(self, profiles: Store) -> Path {
   match @side {
-    :outside => on_disk(names.join(names.folder_of(@path), ".oneclient-slot"))
+    :outside => on_disk(names.join(names.folder_of(@path), slot_name))
     :profile(_) => "{profiles.root}/slot"
   }
 }

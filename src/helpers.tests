@@ -1,5 +1,8 @@
 // What the scenario tests share. They run the real main on a simulated machine.
-import server/scenarios { run_command }
+import file_details
+import io
+import server/scenarios { main_host, run_command }
+import ./names { on_disk }
 
 pub const store_folder = "/home/ann/.local/share/oneclient"
 
@@ -15,4 +18,46 @@ pub fn refusal(command: Str) -> Text {
   outcome = run_command(command)
   expect outcome.exit_code == 1
   outcome.stderr.trim_prefix("oneclient: ").trim_end()
+}
+
+pub const mail = "/home/ann/.mailrc"
+pub const billing = "/home/ann/.config/billing/code"
+
+pub fn is_link(path: Str) -> Bool {
+  main_host().edit_disk(disk => with Fs, Disk, FileInfo, FileControl = edit disk {
+    io.stat_no_follow(on_disk(path))?.kind == :link
+  })
+}
+
+// What a program that opens the path would read.
+pub fn seen_at(path: Str) -> Text? {
+  main_host().edit_disk(disk => with Fs, Disk, FileInfo, FileControl = edit disk {
+    file = io.open(on_disk(path)) catch io.Error { reason: :missing, .. } { return none }
+    some(file.read_exact(0, file.size())?.utf8_lossy() else panic("the file was cut"))
+  })
+}
+
+// Saves as an editor does that opens the path, and so follows a link.
+pub fn save_in_place(path: Str, text: Str) {
+  main_host().edit_disk(disk => with Fs, Disk, FileInfo, FileControl = edit disk {
+    :ok(handle) = Disk.open(:path(on_disk(path)), :open_or_create, :private) else panic("no file")
+    file = io.File.of(handle, path)
+    file.resize(0)
+    file.write_at(0, text)
+  })
+}
+
+// Saves as an editor does that renames a new file over the path, and so replaces a link.
+pub fn save_by_rename(path: Str, text: Str) {
+  main_host().edit_disk(disk => with Fs, Disk, FileInfo, FileControl = edit disk {
+    io.create_new(on_disk("{path}.new"), none).write_at(0, text)
+    expect Fs.rename(:path(on_disk("{path}.new")), :path(on_disk(path))) is :done
+  })
+}
+
+pub fn make_link(path: Str, target: Str) {
+  main_host().edit_disk(disk => with Fs, Disk, FileInfo, FileControl = edit disk {
+    file_details.make_symlink(on_disk(target), on_disk("{path}.new"))
+    expect Fs.rename(:path(on_disk("{path}.new")), :path(on_disk(path))) is :done
+  })
 }

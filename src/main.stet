@@ -11,6 +11,9 @@ type Command =
   | new(client: Client)     // create a client's profile
   | switch(client: Client)  // make a client the active one
   | current                 // print the active client's name
+  | add(paths: Paths)       // manage files, as the active client's own
+
+type Paths = List<Text> where it.size > 0
 
 Command is cli.Cli
 
@@ -18,6 +21,7 @@ fn run(command: Command) {
   match command {
     :new(client) => commands.new_client(client)
     :switch(client) => commands.switch(client)
+    :add(paths) => commands.add(paths)
     :current => commands.print_current()
   }
 }

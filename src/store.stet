@@ -1,8 +1,9 @@
 // The folder that holds every profile, and the one link that says which client is active:
 //
 //   current -> clients/NAME/files
-//   state.json                    the clients, and the edits that are held for review
+//   state.json                    the clients, the managed paths and the held edits
 //   clients/NAME/files/PATH       what the client sees at PATH
+//   clients/NAME/previous/PATH    the last version that this program replaced there
 //   held/NUMBER                   an edit that's held for review
 import file_details
 import io
@@ -18,6 +19,7 @@ pub data HeldEdit { number: Int, path: Managed, doubt: Doubt }
 
 pub data State {
   clients: List<Client> = [],
+  managed: List<Managed> = [],
   held: List<HeldEdit> = [],
   edits_ever_held: Int = 0,  // so that a number is never used twice
 }
@@ -74,10 +76,23 @@ pub fn Store.held_file(self, number: Int) -> Path { "{@root}/held/{number}" }
 pub fn Store.link_target(self, path: Managed) -> Text { "{@real_root}/current{path}" }
 
 // Writes a version to a scratch file, from which it can be renamed to anywhere in the store.
-fn Store.draft(self, version: Version) -> Path {
+pub fn Store.draft(self, version: Version) -> Path {
   file: Path = "{@root}/draft"
   versions.write_draft(file, version)
   file
+}
+
+fn Store.save(self, relative: Str, version: Version) {
+  io.make_folders(@inside(names.folder_of(relative)))
+  io.rename(@draft(version), @inside(relative))
+}
+
+pub fn Store.save_previous(self, client: Client, path: Managed, version: Version) {
+  @save("clients/{client}/previous{path}", version)
+}
+
+pub fn Store.folder_above(self, client: Client, path: Managed) -> Path {
+  @inside(names.folder_of("{profile_folder(client)}{path}"))
 }
 
 // Keeps an edit for review. Holding it again, as a run does after a kill, adds nothing.
@@ -87,8 +102,7 @@ pub fn Store.hold(edit self, path: Managed, version: Version, doubt: Doubt) {
   }
 
   number = @state.edits_ever_held + 1
-  io.make_folders("{@root}/held")
-  io.rename(@draft(version), @held_file(number))
+  @save("held/{number}", version)
   @change_state(state => {
     state.held.push(HeldEdit { number, path, doubt })
     state.edits_ever_held = number
