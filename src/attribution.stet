@@ -26,6 +26,7 @@ pub table Doubt     | explanation: Str {
   unreliable_times  | "its times don't show when it was made"
   profile_is_newer  | "the profile's version was changed after it"
   resembles_another | "it looks like another client's version"
+  no_client         | "no client was active"
   raced             | "it was saved while the file was being replaced"
 }
 

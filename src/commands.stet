@@ -1,11 +1,16 @@
 // What each command does.
 import io
+import tasks
 import ./exchange
 import ./layers
 import ./names { Client, Managed, on_disk }
 import ./versions { Version }
 import ./messages { problem, say }
+import ./repair { are_links_intact, repair_links }
 import ./store { Store }
+
+const clock_tick = 20ms  // Linux dates files by a clock that moves at least every 10 ms.
+const repair_rounds = 5
 
 pub fn new_client(client: Client) {
   var profiles = store.open()
@@ -15,10 +20,35 @@ pub fn new_client(client: Client) {
 }
 
 pub fn switch(client: Client) {
-  profiles = store.open()
+  var profiles = store.open()
   check_known(profiles, client)
-  if store.active_client() != client { profiles.flip(client) }
+  if store.active_client() != client {
+    prepare_flip(edit profiles, client)
+    profiles.flip(client)
+    _ = tasks.sleep(clock_tick)  // So an edit that follows this command is dated after the flip.
+  }
+
   say("now working for {client}")
+  repair_links(edit profiles)  // An editor may have saved in the instant before the flip.
+}
+
+// Repairs take time, in which an editor may replace another link.
+fn prepare_flip(edit profiles: Store, client: Client) {
+  claim if succeeds { last are_links_intact returned true }
+
+  for _ in 0..repair_rounds {
+    repair_links(edit profiles)
+    profiles.change_state(state => state.switching_to = client)
+    if are_links_intact(profiles) { return }
+  }
+
+  fail problem("some program keeps replacing the links: close it, and try again")
+}
+
+pub fn repair() {
+  var profiles = store.open()
+  repair_links(edit profiles)
+  say("every link is in place")
 }
 
 pub fn add(arguments: [Text]) {
@@ -35,9 +65,7 @@ pub fn add(arguments: [Text]) {
   }
 
   profiles.change_state(state => state.managed.append(additions.keys()))
-  for path, version in additions {
-    exchange.replace(edit profiles, path, :outside, version, :link)
-  }
+  repair_links(edit profiles)
 
   for path in paths { say("managing {path}") }
 }

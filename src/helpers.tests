@@ -61,3 +61,10 @@ pub fn make_link(path: Str, target: Str) {
     expect Fs.rename(:path(on_disk("{path}.new")), :path(on_disk(path))) is :done
   })
 }
+
+pub fn delete(path: Str) {
+  main_host().edit_disk(disk => with Fs, Disk, FileInfo, FileControl = edit disk {
+    folder = io.Folder.open_to_edit(on_disk(names.folder_of(path)))
+    expect FileControl.remove_in(folder.handle, names.file_name_of(path)) is :done
+  })
+}

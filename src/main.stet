@@ -4,7 +4,12 @@ import settings
 import system
 import ./commands
 import ./names { Client }
-import ./messages { Problem }
+import ./repair
+import ./store
+import ./messages { Problem, warn }
+
+// The client only changes when every link has just been seen in place.
+claim before store.Store.flip(_, _) { last repair.are_links_intact returned true }
 
 // Switches all of your settings files from one client to another at once.
 type Command =
@@ -12,6 +17,7 @@ type Command =
   | switch(client: Client)  // make a client the active one
   | current                 // print the active client's name
   | add(paths: Paths)       // manage files, as the active client's own
+  | repair                  // rescue stray edits, and put the links back
 
 type Paths = List<Text> where it.size > 0
 
@@ -22,6 +28,7 @@ fn run(command: Command) {
     :new(client) => commands.new_client(client)
     :switch(client) => commands.switch(client)
     :add(paths) => commands.add(paths)
+    :repair => commands.repair()
     :current => commands.print_current()
   }
 }
@@ -36,7 +43,8 @@ fn main() -> u8 {
       settings.Invalid(reason) => "{reason}"
     }
 
-    return io.report(1, "oneclient: {system.unquoted_line(message)}")
+    warn(message)
+    return 1
   }
 
   0

@@ -1,6 +1,7 @@
-import server/scenarios { check_all_or_nothing, read_file, run_command, write_file }
+import server/scenarios { check_all_or_nothing, read_file, wait, run_command, write_file }
 import ./helpers {
-  billing, is_link, mail, make_link, refusal, save_in_place, seen_at, store_folder, succeed,
+  billing, delete, is_link, mail, make_link, refusal, save_by_rename, save_in_place, seen_at,
+  store_folder, succeed,
 }
 
 fn with_tool(scene: fn()) {
@@ -90,5 +91,92 @@ test "if one file can't be added, none is" with scenarios {
 
     expect refusal("add {mail} {path}").ends_with(reason)
     expect not is_link(mail)
+  })
+}
+
+// Each client has its own mail settings and billing code, and acme is active.
+fn with_settings(scene: fn()) {
+  with_clients(() => {
+    write_file(mail, "acme mail")
+    write_file(billing, "acme code")
+    _ = succeed("add {mail} {billing}")
+    write_file("{store_folder}/clients/globex/files{mail}", "globex mail")
+    write_file("{store_folder}/clients/globex/files{billing}", "globex code")
+    wait(1s)
+    scene()
+  })
+}
+
+fn version_for(client: Str, path: Str) -> Text? {
+  read_file("{store_folder}/clients/{client}/files{path}")
+}
+
+fn held(number: Int) -> Text? { read_file("{store_folder}/held/{number}") }
+
+test "a switch files a stray edit with the client that it leaves" with scenarios {
+  with_settings(() => {
+    save_by_rename(mail, "acme edit")
+    expect succeed("switch globex") == "filed an edit of {mail} with acme\nnow working for globex\n"
+    expect is_link(mail) and seen_at(mail) == "globex mail"
+    expect version_for("acme", mail) == "acme edit"
+    expect read_file("{store_folder}/clients/acme/previous{mail}") == "acme mail"
+
+    save_by_rename(mail, "globex edit")
+    expect succeed("repair") == "filed an edit of {mail} with globex\nevery link is in place\n"
+    expect is_link(mail) and seen_at(mail) == "globex edit"
+  })
+}
+
+test "a buffer that's saved after a switch is held" with scenarios {
+  with_settings(() => {
+    _ = succeed("switch globex")
+    save_by_rename(mail, "acme mail\nsignature")
+    expect succeed("repair").starts_with(
+      "held an edit of {mail} for review as number 1: it looks like another client's version\n"
+    )
+
+    expect (seen_at(mail), held(1)) == ("globex mail", "acme mail\nsignature")
+  })
+}
+
+test "a stray from before the flip is held, if someone flips the link by hand" with scenarios {
+  with_settings(() => {
+    save_by_rename(mail, "acme edit")
+    wait(each(0s, 1s))
+    make_link("{store_folder}/current", "clients/globex/files")
+    expect succeed("repair").contains("it dates from before the last switch")
+    expect (seen_at(mail), held(1)) == ("globex mail", "acme edit")
+  })
+}
+
+test "a stray is held if the one link is gone" with scenarios {
+  with_settings(() => {
+    delete("{store_folder}/current")
+    save_by_rename(mail, "edit")
+    expect succeed("switch globex").contains("no client was active")
+    expect (seen_at(mail), held(1)) == ("globex mail", "edit")
+  })
+}
+
+test "a deleted link comes back, with its folder" with scenarios {
+  with_settings(() => {
+    delete(billing)
+    delete("/home/ann/.config/billing")
+    expect succeed("switch globex") == "restored the link at {billing}\nnow working for globex\n"
+    expect seen_at(billing) == "globex code"
+  })
+}
+
+test "a path that can't be repaired stops the switch, but not the other repairs" with scenarios {
+  with_settings(() => {
+    make_link(mail, "{store_folder}/clients/acme/files{mail}")
+    save_by_rename(billing, "acme code 2")
+    expect refusal("switch globex").lines() == [
+      "{mail} isn't our link or a file: move it away, or release it",
+      "oneclient: 1 path couldn't be repaired",
+    ]
+
+    expect succeed("current") == "acme\n"
+    expect is_link(billing) and seen_at(billing) == "acme code 2"
   })
 }

@@ -1,5 +1,6 @@
 // What the user is told.
 import printf
+import system
 
 // Why a command couldn't go on.
 pub data Problem { message: Text }
@@ -8,3 +9,5 @@ pub fn problem(message: Str) -> Problem { Problem { message } }
 
 // Prints a line, which may have a file's name in it.
 pub fn say(line: Str) { Console.print(printf.replace_control_chars(line)) }
+
+pub fn warn(line: Str) { Log.line("oneclient: {system.unquoted_line(line)}") }

@@ -10,7 +10,7 @@ import io
 import json { Json }
 import settings
 import system
-import ./attribution { Doubt }
+import ./attribution { Doubt, Turn }
 import ./names { Client, Managed }
 import ./messages { problem, say }
 import ./versions { Version }
@@ -20,6 +20,8 @@ pub data HeldEdit { number: Int, path: Managed, doubt: Doubt }
 pub data State {
   clients: List<Client> = [],
   managed: List<Managed> = [],
+  // Set from just before a flip until the links have been checked after it.
+  switching_to: Client? = none,
   held: List<HeldEdit> = [],
   edits_ever_held: Int = 0,  // so that a number is never used twice
 }
@@ -118,14 +120,24 @@ pub fn Store.add_client(edit self, client: Client) {
 
 // Only the link records who is active, so no kill can leave two records that disagree. It can be
 // read without waiting for another run.
-pub fn active_client() -> Client? {
-  link: Path = "{location()}/current"
+pub fn active_client() -> Client? { client_at("{location()}/current") }
+
+fn client_at(link: Path) -> Client? {
   stored = file_details.link_target(link) catch io.Error { reason: :missing, .. } { return none }
   target = system.decode_file_name(stored)
   name = target.trim_prefix("clients/").trim_suffix("/files")
   if Client.of(name) is some(client) and profile_folder(client) == target { return client }
 
   fail problem("{link} doesn't lead to a client's profile")
+}
+
+// The link's own times say when it was flipped, by the same clock that dates the edits.
+pub fn Store.active_turn(self) -> (Client, Turn)? {
+  link: Path = "{@root}/current"
+  client = try client_at(link)
+  details = try file_details.metadata(link, follow: false)
+  since = if details.changed > details.modified { details.changed } else { details.modified }
+  (client, Turn { since, is_checked: @state.switching_to != client })
 }
 
 // Makes `client` the active one, by a single rename.

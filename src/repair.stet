@@ -1,0 +1,104 @@
+// Rescues the stray edits, and puts the links back.
+import file_details
+import io
+import ./attribution { Evidence }
+import ./exchange
+import ./layers
+import ./messages { Problem, problem, say, warn }
+import ./names { Client, Managed, on_disk }
+import ./store { Store }
+import ./versions { File }
+
+// Repairs every path that it can, and then fails if there's one that it couldn't.
+pub fn repair_links(edit profiles: Store) {
+  exchange.finish(edit profiles)
+  var broken = 0
+  for path in copy profiles.state.managed {
+    repair_link(edit profiles, path) catch failure {
+      broken += 1
+      warn(match failure {
+        Problem(reason) => reason.message
+        io.Error(reason) => reason.unquoted()
+      })
+    }
+  }
+
+  if broken > 0 {
+    fail problem("{broken.with_noun("path", "paths")} couldn't be repaired")
+  }
+
+  if profiles.state.switching_to is not none {
+    profiles.change_state(state => state.switching_to = none)
+  }
+}
+
+pub fn are_links_intact(profiles: Store) -> Bool {
+  profiles.state.managed.all(path => is_intact(profiles, path))
+}
+
+fn is_intact(profiles: Store, path: Managed) -> Bool {
+  versions.look(on_disk(path)) == :link(profiles.link_target(path))
+}
+
+fn repair_link(edit profiles: Store, path: Managed) {
+  // A stray is only replaced once it's in a profile, or held.
+  claim before exchange.replace(_, _, _, _, _) { last rescue returned _ }
+
+  match versions.look(on_disk(path)) {
+    :link(target) if target == profiles.link_target(path) => {}
+    :link(_) | :other =>
+      fail problem("{path} isn't our link or a file: move it away, or release it")
+    :missing => {
+      io.make_folders(on_disk(names.folder_of(path)))
+      file_details.make_symlink(on_disk(profiles.link_target(path)), on_disk(path))
+      io.sync_parent(on_disk(path))
+      say("restored the link at {path}")
+    }
+    :file(stray) => {
+      exchange.check_closed(on_disk(path))
+      rescue(edit profiles, path, stray)
+      exchange.replace(edit profiles, path, :outside, stray.version, :link)
+    }
+  }
+}
+
+fn rescue(edit profiles: Store, path: Managed, stray: File) {
+  // A stray goes to the active client alone, and only if it's judged to be theirs.
+  claim before layers.put(_, client, _, _, _) {
+    last store.Store.active_turn returned some((active, _))
+      and client == active
+      and last attribution.judge returned verdict
+      and verdict is not :hold(_)
+  }
+
+  claim if succeeds { layers.put returned _ or store.Store.hold returned _ }
+
+  (client, turn) = profiles.active_turn() else return profiles.hold(path, stray.version, :no_client)
+
+  own = layers.own(profiles, client, path)
+  resembles_another = resembles_another_client(profiles, client, path, stray, own)
+  verdict = attribution.judge(Evidence { stray, turn, own, resembles_another })
+  if verdict is :hold(doubt) { return profiles.hold(path, stray.version, doubt) }
+
+  layers.put(edit profiles, client, path, own?.version, stray.version)
+  if verdict is :file { say("filed an edit of {path} with {client}") }
+}
+
+fn resembles_another_client(
+  profiles: Store,
+  client: Client,
+  path: Managed,
+  stray: File,
+  own: File?,
+) -> Bool {
+  own_bytes = own?.version.bytes else []
+  for other in profiles.state.clients {
+    if other == client { continue }
+    theirs = layers.own(profiles, other, path) else continue
+    if attribution.looks_copied(stray.version.bytes, own_bytes, theirs.version.bytes) {
+      return true
+    }
+  }
+
+  false
+}
