@@ -91,6 +91,42 @@ fn resolve(argument: Str) -> Managed {
     else fail problem("{argument} doesn't name a file")
 }
 
+pub fn review() {
+  profiles = store.open()
+  if profiles.state.held.is_empty() { say("no edit is held") }
+  for held in profiles.state.held {
+    say("{held.number}: {held.path}")
+    say("  held because {held.doubt.explanation}")
+    say("  kept in {profiles.held_file(held.number)}")
+  }
+}
+
+pub fn assign(number: Int, client: Client) {
+  claim before Store.forget_held(_, _) { layers.put returned _ }
+
+  var profiles = store.open()
+  check_known(profiles, client)
+  path = held_path(profiles, number)
+  file = profiles.held_file(number)
+  held = versions.read(file) else fail io.error(file, :missing)
+  repair_links(edit profiles)
+  layers.put(edit profiles, client, path, layers.own(profiles, client, path)?.version, held.version)
+  profiles.forget_held(number)
+  say("filed an edit of {path} with {client}")
+}
+
+pub fn discard(number: Int) {
+  var profiles = store.open()
+  path = held_path(profiles, number)
+  profiles.forget_held(number)
+  say("discarded an edit of {path}")
+}
+
+fn held_path(profiles: Store, number: Int) -> Managed {
+  profiles.state.held.first_where(held => held.number == number)?.path
+    else fail problem("no held edit has the number {number}")
+}
+
 pub fn print_current() { say(required_client()) }
 
 fn check_known(profiles: Store, client: Client) {

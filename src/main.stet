@@ -13,11 +13,14 @@ claim before store.Store.flip(_, _) { last repair.are_links_intact returned true
 
 // Switches all of your settings files from one client to another at once.
 type Command =
-  | new(client: Client)     // create a client's profile
-  | switch(client: Client)  // make a client the active one
-  | current                 // print the active client's name
-  | add(paths: Paths)       // manage files, as the active client's own
-  | repair                  // rescue stray edits, and put the links back
+  | new(client: Client)                  // create a client's profile
+  | switch(client: Client)               // make a client the active one
+  | current                              // print the active client's name
+  | add(paths: Paths)                    // manage files, as the active client's own
+  | repair                               // rescue stray edits, and put the links back
+  | review                               // list the edits that are held for review
+  | assign(number: Int, client: Client)  // give a held edit to a client
+  | discard(number: Int)                 // throw a held edit away
 
 type Paths = List<Text> where it.size > 0
 
@@ -29,6 +32,9 @@ fn run(command: Command) {
     :switch(client) => commands.switch(client)
     :add(paths) => commands.add(paths)
     :repair => commands.repair()
+    :review => commands.review()
+    :assign(number, client) => commands.assign(number, client)
+    :discard(number) => commands.discard(number)
     :current => commands.print_current()
   }
 }

@@ -180,3 +180,37 @@ test "a path that can't be repaired stops the switch, but not the other repairs"
     expect is_link(billing) and seen_at(billing) == "acme code 2"
   })
 }
+
+// Holds an edit of the mail settings that looks like globex's.
+fn hold_edit(last_line: Str) {
+  save_by_rename(mail, "globex mail\n{last_line}")
+  expect succeed("repair").starts_with("held")
+}
+
+test "a held edit is listed, and goes to the client that it's assigned to" with scenarios {
+  with_settings(() => {
+    hold_edit("signature")
+    expect succeed("review").lines() == [
+      "1: {mail}",
+      "  held because it looks like another client's version",
+      "  kept in {store_folder}/held/1",
+    ]
+
+    expect refusal("assign 1 initech") == "there's no client named initech"
+    expect refusal("assign 2 globex") == "no held edit has the number 2"
+    expect succeed("assign 1 globex") == "filed an edit of {mail} with globex\n"
+    expect (seen_at(mail), version_for("globex", mail)) == ("acme mail", "globex mail\nsignature")
+    expect read_file("{store_folder}/clients/globex/previous{mail}") == "globex mail"
+    expect succeed("review") == "no edit is held\n" and held(1) is none
+  })
+}
+
+test "discarding one held edit keeps the others, and its number isn't used again" with scenarios {
+  with_settings(() => {
+    hold_edit("one")
+    hold_edit("two")
+    expect succeed("discard 2") == "discarded an edit of {mail}\n"
+    hold_edit("three")
+    expect (held(1), held(2), held(3)) == ("globex mail\none", none, "globex mail\nthree")
+  })
+}

@@ -113,6 +113,15 @@ pub fn Store.hold(edit self, path: Managed, version: Version, doubt: Doubt) {
   say("held an edit of {path} for review as number {number}: {doubt.explanation}")
 }
 
+// Also removes any file that an earlier call left behind when it was killed.
+pub fn Store.forget_held(edit self, number: Int) {
+  @change_state(state => state.held.retain(held => held.number != number))
+  for name in io.list_names("{@root}/held") {
+    stored = name.to_int() else continue
+    if not @state.held.any(held => held.number == stored) { io.remove(@held_file(stored)) }
+  }
+}
+
 pub fn Store.add_client(edit self, client: Client) {
   io.make_folders("{@root}/clients/{client}/files")
   @change_state(state => state.clients.push(client))
