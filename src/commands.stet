@@ -29,7 +29,7 @@ pub fn switch(client: Client) {
   }
 
   say("now working for {client}")
-  repair_links(edit profiles)  // An editor may have saved in the instant before the flip.
+  repair_and_refresh(edit profiles)  // An editor may have saved in the instant before the flip.
 }
 
 // Repairs take time, in which an editor may replace another link.
@@ -38,6 +38,7 @@ fn prepare_flip(edit profiles: Store, client: Client) {
 
   for _ in 0..repair_rounds {
     repair_links(edit profiles)
+    layers.refresh(edit profiles, client)
     profiles.change_state(state => state.switching_to = client)
     if are_links_intact(profiles) { return }
   }
@@ -47,11 +48,18 @@ fn prepare_flip(edit profiles: Store, client: Client) {
 
 pub fn repair() {
   var profiles = store.open()
-  repair_links(edit profiles)
+  repair_and_refresh(edit profiles)
   say("every link is in place")
 }
 
-pub fn add(arguments: [Text]) {
+fn repair_and_refresh(edit profiles: Store) {
+  repair_links(edit profiles)
+  if store.active_client() is some(client) { layers.refresh(edit profiles, client) }
+}
+
+pub fn add(arguments: [Text], is_shared: Bool) {
+  claim if not is_shared { Store.save_default never called }
+
   var profiles = store.open()
   client = required_client()
   paths = arguments.map(argument => resolve(argument))
@@ -64,10 +72,17 @@ pub fn add(arguments: [Text]) {
     layers.put(edit profiles, client, path, layers.own(profiles, client, path)?.version, version)
   }
 
+  if is_shared {
+    for path, version in additions { profiles.save_default(path, version) }
+    layers.mark_inherited(profiles, client, additions)
+  }
+
   profiles.change_state(state => state.managed.append(additions.keys()))
   repair_links(edit profiles)
 
-  for path in paths { say("managing {path}") }
+  for path in paths {
+    say(if additions.has(path) { "managing {path}" } else { "{path} is already managed" })
+  }
 }
 
 fn read_addition(profiles: Store, path: Managed) -> Version {
@@ -89,6 +104,34 @@ fn resolve(argument: Str) -> Managed {
   folder = io.real_path(on_disk(names.folder_of(argument)))
   Managed.of(names.join(folder, names.file_name_of(argument)))
     else fail problem("{argument} doesn't name a file")
+}
+
+pub fn set_default(argument: Str, source: Path) {
+  var profiles = store.open()
+  client = required_client()
+  path = find_managed(profiles, argument)
+  file = versions.read(on_disk(io.real_path(source))) else fail io.error(source, :missing)
+  repair_links(edit profiles)
+  profiles.save_default(path, file.version)
+  layers.refresh(edit profiles, client)
+  say("changed the default for {path}")
+}
+
+pub fn inherit(argument: Str) {
+  var profiles = store.open()
+  client = required_client()
+  path = find_managed(profiles, argument)
+  repair_links(edit profiles)
+  layers.give_up_own(edit profiles, client, path)
+  say("{client} now follows the default for {path}")
+}
+
+// The path's folder may be gone, so it's first tried as it's written.
+fn find_managed(profiles: Store, argument: Str) -> Managed {
+  if Managed.of(argument) is some(path) and profiles.state.managed.has(path) { return path }
+  path = resolve(argument)
+  if not profiles.state.managed.has(path) { fail problem("{path} isn't managed") }
+  path
 }
 
 pub fn review() {

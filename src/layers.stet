@@ -1,9 +1,113 @@
-// The files in a client's profile.
+// A client's profile, layered over the defaults.
+//
+// Programs write through the links, so a client that saw the default itself could change it.
+// Instead each client gets a copy, and inherited.json has the fingerprints of the copies that it
+// was given. A copy that's still as it was given follows the default. Any other is its own.
 import io
+import json { Json }
 import ./exchange
+import ./messages { problem }
 import ./names { Client, Managed }
 import ./store { Store }
-import ./versions { File, Version }
+import ./versions { File, Fingerprint, Version }
+
+// A path has two fingerprints while its copy is being replaced, since a kill may leave either.
+data Inherited { given: Map<Managed, List<Fingerprint>> = Map() }
+Inherited is Json { is_saved = true }
+
+pub type Layer = own | current_default | outdated_default
+
+// `present` and `default` are none where there's no file.
+fn layer_of(present: Fingerprint?, given: [Fingerprint], default: Fingerprint?) -> Layer {
+  // A version that we didn't put there is never taken for a default, whatever the default is now.
+  claim (result is :own) == (present is some(found) and not given.has(found))
+
+  // Otherwise the client has the default already, or is due to get it.
+  claim if result is not :own { (result is :current_default) == (present == default) }
+
+  if present is some(found) and not given.has(found) { return :own }
+  if present == default { :current_default } else { :outdated_default }
+}
+
+// How one path stands for one client.
+data Standing { path: Managed, layer: Layer, present: Version?, default: Version? }
+
+fn standing_of(profiles: Store, client: Client, path: Managed, inherited: Inherited) -> Standing {
+  present = own(profiles, client, path)?.version
+  default = versions.read(profiles.default_file(path))?.version
+  given = inherited.given.get(path) else []
+  layer = layer_of(present?.fingerprint(), given, default?.fingerprint())
+  Standing { path, layer, present, default }
+}
+
+// Brings the client's copies of the defaults up to date.
+pub fn refresh(edit profiles: Store, client: Client) {
+  saved = read_inherited(profiles, client)
+  var inherited = copy saved, outdated = List<Standing>()
+  for path in profiles.state.managed {
+    // Even if there's no file, a program has to be able to create it through the link.
+    folder = profiles.folder_above(client, path)
+    if not io.exists(folder) { io.make_folders(folder) }
+
+    standing = standing_of(profiles, client, path, saved)
+    match standing.layer {
+      :own => inherited.set(path, [])
+      :current_default => inherited.set(path, [standing.default])
+      :outdated_default => {
+        inherited.set(path, [standing.present, standing.default])
+        outdated.push(standing)
+      }
+    }
+  }
+
+  if inherited != saved { save_inherited(profiles, client, inherited) }
+  if outdated.is_empty() { return }
+
+  for standing in outdated {
+    if standing.default is some(version) {
+      write(edit profiles, client, standing.path, standing.present, version)
+    } else {
+      exchange.replace(edit profiles, standing.path, :profile(client), standing.present, :nothing)
+    }
+
+    inherited.set(standing.path, [standing.default])
+  }
+
+  save_inherited(profiles, client, inherited)
+}
+
+// Has the client follow the default again. Its own version is kept as its previous one.
+pub fn give_up_own(edit profiles: Store, client: Client, path: Managed) {
+  standing = standing_of(profiles, client, path, read_inherited(profiles, client))
+  if standing.layer is :own and standing.present is some(version) {
+    profiles.save_previous(client, path, version)
+    mark_inherited(profiles, client, Map.of_pairs([(path, version)]))
+  }
+
+  refresh(edit profiles, client)
+}
+
+// Makes each of these versions count as a copy of the default.
+pub fn mark_inherited(profiles: Store, client: Client, copies: Map<Managed, Version>) {
+  var inherited = read_inherited(profiles, client)
+  for path, version in copies { inherited.set(path, [version]) }
+  save_inherited(profiles, client, inherited)
+}
+
+fn Inherited.set(edit self, path: Managed, copies: [Version?]) {
+  given = copies.filter_map(version => version?.fingerprint())
+  if given.is_empty() { _ = @given.swap_remove(path) } else { @given[path] = given }
+}
+
+fn read_inherited(profiles: Store, client: Client) -> Inherited {
+  file = profiles.inherited_file(client)
+  saved = io.read(file) catch io.Error { reason: :missing, .. } { return Inherited {} }
+  json.decode_saved<Inherited>(saved) catch e { fail problem("{file} is damaged: {e}") }
+}
+
+fn save_inherited(profiles: Store, client: Client, inherited: Inherited) {
+  io.save(profiles.inherited_file(client), json.encode(inherited))
+}
 
 pub fn own(profiles: Store, client: Client, path: Managed) -> File? {
   versions.read(profiles.profile_file(client, path))

@@ -11,16 +11,25 @@ import ./messages { Problem, warn }
 // The client only changes when every link has just been seen in place.
 claim before store.Store.flip(_, _) { last repair.are_links_intact returned true }
 
+// Only the commands that are asked to save a default do so.
+claim never uses store.Store.save_default except [commands.add, commands.set_default]
+
 // Switches all of your settings files from one client to another at once.
 type Command =
   | new(client: Client)                  // create a client's profile
   | switch(client: Client)               // make a client the active one
   | current                              // print the active client's name
-  | add(paths: Paths)                    // manage files, as the active client's own
+  | add(paths: Paths, AddOptions)        // manage files, as the active client's own
+  | default(path: Text, from: cli.File)  // make a copy of FROM the default for PATH
+  | inherit(path: Text)                  // have the active client follow the default again
   | repair                               // rescue stray edits, and put the links back
   | review                               // list the edits that are held for review
   | assign(number: Int, client: Client)  // give a held edit to a client
   | discard(number: Int)                 // throw a held edit away
+
+data AddOptions {
+  shared: Bool,  // make them the defaults, for every client
+}
 
 type Paths = List<Text> where it.size > 0
 
@@ -30,7 +39,9 @@ fn run(command: Command) {
   match command {
     :new(client) => commands.new_client(client)
     :switch(client) => commands.switch(client)
-    :add(paths) => commands.add(paths)
+    :add(paths, options) => commands.add(paths, options.shared)
+    :default(path, from) => commands.set_default(path, from.path())
+    :inherit(path) => commands.inherit(path)
     :repair => commands.repair()
     :review => commands.review()
     :assign(number, client) => commands.assign(number, client)

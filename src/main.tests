@@ -72,7 +72,7 @@ test "a file is managed once, however it's spelled" with scenarios {
     write_file(billing, "code")
     make_link("/home/ann/alias", "/home/ann/.config")
     expect succeed("add /home/ann/alias/billing/../billing/code") == "managing {billing}\n"
-    expect succeed("add {billing} {billing}") == "managing {billing}\n".repeat(2)
+    expect succeed("add {billing} {billing}") == "{billing} is already managed\n".repeat(2)
     expect seen_at(billing) == "code"
   })
 }
@@ -212,5 +212,80 @@ test "discarding one held edit keeps the others, and its number isn't used again
     expect succeed("discard 2") == "discarded an edit of {mail}\n"
     hold_edit("three")
     expect (held(1), held(2), held(3)) == ("globex mail\none", none, "globex mail\nthree")
+  })
+}
+
+fn default_for(path: Str) -> Text? { read_file("{store_folder}/defaults{path}") }
+
+// Both clients follow the default mail settings, and acme is active.
+fn with_default(scene: fn()) {
+  with_clients(() => {
+    write_file(mail, "personal")
+    write_file("new", "new default")
+    _ = succeed("add --shared {mail}")
+    wait(1s)
+    scene()
+  })
+}
+
+test "a client's edit changes neither the default nor another client" with scenarios {
+  with_default(() => {
+    if each(true, false) { save_in_place(mail, "edit") } else { save_by_rename(mail, "edit") }
+    _ = succeed("switch globex")
+    expect (default_for(mail), seen_at(mail)) == ("personal", "personal")
+    _ = succeed("switch acme")
+    expect seen_at(mail) == "edit"
+  })
+}
+
+test "a new default reaches just the clients that have no version of their own" with scenarios {
+  with_default(() => {
+    _ = succeed("switch globex")
+    save_in_place(mail, "globex mail")
+    expect succeed("default {mail} new") == "changed the default for {mail}\n"
+    expect seen_at(mail) == "globex mail"
+    _ = succeed("switch acme")
+    expect seen_at(mail) == "new default"
+  })
+}
+
+test "a default can be changed or removed by hand" with scenarios {
+  with_default(() => {
+    save_in_place("{store_folder}/defaults{mail}", "by hand")
+    _ = succeed("repair")
+    expect seen_at(mail) == "by hand"
+    delete("{store_folder}/defaults{mail}")
+    _ = succeed("repair")
+    expect seen_at(mail) is none
+  })
+}
+
+test "a client may go back to an old default, and keep it" with scenarios {
+  with_default(() => {
+    _ = succeed("default {mail} new")
+    save_in_place(mail, "personal")
+    _ = succeed("repair")
+    expect seen_at(mail) == "personal"
+  })
+}
+
+test "a client can follow the default again" with scenarios {
+  with_default(() => {
+    save_by_rename(mail, "edit")
+    expect succeed("inherit {mail}").ends_with("acme now follows the default for {mail}\n")
+    expect seen_at(mail) == "personal"
+    expect read_file("{store_folder}/clients/acme/previous{mail}") == "edit"
+    _ = succeed("default {mail} new")
+    expect seen_at(mail) == "new default"
+    expect refusal("inherit /home/ann/other") == "/home/ann/other isn't managed"
+  })
+}
+
+test "a client that lacks a file can create it through the link" with scenarios {
+  with_clients(() => {
+    write_file(billing, "acme code")
+    for command in ["add {billing}", "switch globex"] { _ = succeed(command) }
+    save_in_place(billing, "globex code")
+    expect version_for("globex", billing) == "globex code"
   })
 }

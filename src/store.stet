@@ -2,7 +2,9 @@
 //
 //   current -> clients/NAME/files
 //   state.json                    the clients, the managed paths and the held edits
+//   defaults/PATH                 the shared default for PATH, which no link leads to
 //   clients/NAME/files/PATH       what the client sees at PATH
+//   clients/NAME/inherited.json   which of those files are copies of defaults
 //   clients/NAME/previous/PATH    the last version that this program replaced there
 //   held/NUMBER                   an edit that's held for review
 import file_details
@@ -72,6 +74,12 @@ pub fn Store.profile_file(self, client: Client, path: Managed) -> Path {
   @inside("{profile_folder(client)}{path}")
 }
 
+pub fn Store.default_file(self, path: Managed) -> Path { @inside("defaults{path}") }
+
+pub fn Store.inherited_file(self, client: Client) -> Path {
+  @inside("clients/{client}/inherited.json")
+}
+
 pub fn Store.held_file(self, number: Int) -> Path { "{@root}/held/{number}" }
 
 // What the link at a managed path holds. It's the same for every client.
@@ -87,6 +95,10 @@ pub fn Store.draft(self, version: Version) -> Path {
 fn Store.save(self, relative: Str, version: Version) {
   io.make_folders(@inside(names.folder_of(relative)))
   io.rename(@draft(version), @inside(relative))
+}
+
+pub fn Store.save_default(self, path: Managed, version: Version) {
+  @save("defaults{path}", version)
 }
 
 pub fn Store.save_previous(self, client: Client, path: Managed, version: Version) {

@@ -13,6 +13,10 @@ pub data Version { bytes: List<u8>, mode: Mode }
 
 pub fn Version.digest(self) -> Text { codec.hex(sha256.sha256(@bytes)) }
 
+pub data Fingerprint { digest: Text, mode: Mode }
+
+pub fn Version.fingerprint(self) -> Fingerprint { Fingerprint { digest: @digest(), mode: @mode } }
+
 // When a file was made, as the file system recorded it.
 pub data Times {
   created: FileTime?,  // Some file systems don't record this.
