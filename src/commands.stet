@@ -6,7 +6,7 @@ import ./layers
 import ./names { Client, Managed, on_disk }
 import ./versions { Version }
 import ./messages { problem, say }
-import ./repair { are_links_intact, repair_links }
+import ./repair { are_links_intact, is_intact, repair_links }
 import ./store { Store }
 
 const clock_tick = 20ms  // Linux dates files by a clock that moves at least every 10 ms.
@@ -124,6 +124,31 @@ pub fn inherit(argument: Str) {
   repair_links(edit profiles)
   layers.give_up_own(edit profiles, client, path)
   say("{client} now follows the default for {path}")
+}
+
+// The profiles keep their versions, in case the path is added again.
+pub fn release(argument: Str) {
+  var profiles = store.open()
+  path = find_managed(profiles, argument)
+  exchange.finish(edit profiles)
+  if is_intact(profiles, path) {
+    shown = if store.active_client() is some(client) {
+      layers.own(profiles, client, path)
+    } else {
+      none
+    }
+
+    replacement: exchange.Replacement = if shown is some(file) {
+      :file(file.version)
+    } else {
+      :nothing
+    }
+
+    exchange.replace(edit profiles, path, :outside, none, replacement)
+  }
+
+  profiles.change_state(state => state.managed.retain(managed => managed != path))
+  say("no longer managing {path}")
 }
 
 // The path's folder may be gone, so it's first tried as it's written.

@@ -75,6 +75,8 @@ fn displace(profiles: Store, exchange: Exchange, replacement: Replacement) {
   if not io.swap(slot, target) { fail io.error(target, :unsupported) }
 }
 
+pub fn is_unfinished(profiles: Store) -> Bool { io.exists(record_file(profiles)) }
+
 // Empties the slot, whichever stage the last exchange reached.
 pub fn finish(edit profiles: Store) {
   record = record_file(profiles)

@@ -30,7 +30,7 @@ fn layer_of(present: Fingerprint?, given: [Fingerprint], default: Fingerprint?) 
 }
 
 // How one path stands for one client.
-data Standing { path: Managed, layer: Layer, present: Version?, default: Version? }
+pub data Standing { path: Managed, layer: Layer, present: Version?, default: Version? }
 
 fn standing_of(profiles: Store, client: Client, path: Managed, inherited: Inherited) -> Standing {
   present = own(profiles, client, path)?.version
@@ -38,6 +38,11 @@ fn standing_of(profiles: Store, client: Client, path: Managed, inherited: Inheri
   given = inherited.given.get(path) else []
   layer = layer_of(present?.fingerprint(), given, default?.fingerprint())
   Standing { path, layer, present, default }
+}
+
+pub fn each_standing<E>(profiles: Store, client: Client, visit: fn(Standing) fails E) {
+  inherited = read_inherited(profiles, client)
+  for path in profiles.state.managed { visit(standing_of(profiles, client, path, inherited)) }
 }
 
 // Brings the client's copies of the defaults up to date.

@@ -5,6 +5,7 @@ import system
 import ./commands
 import ./names { Client }
 import ./repair
+import ./status
 import ./store
 import ./messages { Problem, warn }
 
@@ -19,7 +20,9 @@ type Command =
   | new(client: Client)                  // create a client's profile
   | switch(client: Client)               // make a client the active one
   | current                              // print the active client's name
+  | status                               // list the clients, and how each managed path stands
   | add(paths: Paths, AddOptions)        // manage files, as the active client's own
+  | release(path: Text)                  // stop managing a path, and leave a plain file there
   | default(path: Text, from: cli.File)  // make a copy of FROM the default for PATH
   | inherit(path: Text)                  // have the active client follow the default again
   | repair                               // rescue stray edits, and put the links back
@@ -46,6 +49,8 @@ fn run(command: Command) {
     :review => commands.review()
     :assign(number, client) => commands.assign(number, client)
     :discard(number) => commands.discard(number)
+    :release(path) => commands.release(path)
+    :status => status.print()
     :current => commands.print_current()
   }
 }

@@ -289,3 +289,52 @@ test "a client that lacks a file can create it through the link" with scenarios 
     expect version_for("globex", billing) == "globex code"
   })
 }
+
+test "status says how each path stands, and repairs nothing" with scenarios {
+  with_clients(() => {
+    states: List<Text> = ["own", "default", "outdated", "absent", "stray", "unlinked", "blocked"]
+    for state in states {
+      write_file(state, "text")
+      _ = succeed(
+        if state is "default" | "outdated" { "add --shared {state}" } else { "add {state}" }
+      )
+    }
+
+    _ = succeed("inherit absent")
+    save_in_place("{store_folder}/defaults/here/outdated", "by hand")
+    save_by_rename("/here/stray", "edit")
+    delete("/here/unlinked")
+    make_link("/here/blocked", "/etc/passwd")
+    expect succeed("status").lines().map(line => "{line}")
+      == ["* acme", "  globex"] + states.map(state => "{state.pad_end(8)} /here/{state}")
+    expect not is_link("/here/stray")
+  })
+}
+
+test "a released path keeps what it showed, and stops following switches" with scenarios {
+  with_settings(() => {
+    save_by_rename(billing, "edit")
+    for path in [mail, billing] {
+      expect succeed("release {path}") == "no longer managing {path}\n"
+    }
+
+    _ = succeed("switch globex")
+    expect not is_link(mail) and (seen_at(mail), seen_at(billing)) == ("acme mail", "edit")
+    expect version_for("globex", mail) == "globex mail"
+  })
+}
+
+test "releasing a path that blocks the switch lets it go ahead" with scenarios {
+  with_settings(() => {
+    make_link(mail, "/etc/mailrc")
+    for command in ["release {mail}", "switch globex"] { _ = succeed(command) }
+    expect is_link(mail) and seen_at(billing) == "globex code"
+  })
+}
+
+test "releasing a path that the client has no file for leaves no dead link" with scenarios {
+  with_settings(() => {
+    for command in ["inherit {mail}", "release {mail}"] { _ = succeed(command) }
+    expect not is_link(mail) and seen_at(mail) is none
+  })
+}

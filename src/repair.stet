@@ -36,7 +36,7 @@ pub fn are_links_intact(profiles: Store) -> Bool {
   profiles.state.managed.all(path => is_intact(profiles, path))
 }
 
-fn is_intact(profiles: Store, path: Managed) -> Bool {
+pub fn is_intact(profiles: Store, path: Managed) -> Bool {
   versions.look(on_disk(path)) == :link(profiles.link_target(path))
 }
 
