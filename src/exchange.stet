@@ -108,7 +108,5 @@ fn rescue(edit profiles: Store, exchange: Exchange, slot: Path) {
 
 // What a program writes to a file after it has been replaced would be lost.
 pub fn check_closed(file: Path) {
-  if io.is_open_for_writing(file) == true {
-    fail problem("{file} is open for writing: close the program that has it, and try again")
-  }
+  if io.is_open_for_writing(file) == true { fail io.error(file, :busy) }
 }

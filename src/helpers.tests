@@ -68,3 +68,11 @@ pub fn delete(path: Str) {
     expect FileControl.remove_in(folder.handle, names.file_name_of(path)) is :done
   })
 }
+
+// Reads the one link, without running a command.
+pub fn active_now() -> Text {
+  main_host().edit_disk(disk => with Fs, Disk, FileInfo, FileControl = edit disk {
+    target = file_details.link_target(on_disk("{store_folder}/current")).utf8_lossy()
+    "{target.trim_prefix("clients/").trim_suffix("/files")}"
+  })
+}

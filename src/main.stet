@@ -7,7 +7,7 @@ import ./names { Client }
 import ./repair
 import ./status
 import ./store
-import ./messages { Problem, warn }
+import ./messages { Problem, describe, warn }
 
 // The client only changes when every link has just been seen in place.
 claim before store.Store.flip(_, _) { last repair.are_links_intact returned true }
@@ -61,7 +61,7 @@ fn main() -> u8 {
   run(command) catch failure {
     message = match failure {
       Problem(reason) => reason.message
-      io.Error(reason) => reason.unquoted()
+      io.Error(reason) => describe(reason)
       settings.Invalid(reason) => "{reason}"
     }
 

@@ -1,7 +1,10 @@
-import server/scenarios { check_all_or_nothing, read_file, wait, run_command, write_file }
+import sim
+import server/scenarios {
+  check_all_or_nothing, check_concurrent, power_loss, read_file, wait, run_command, write_file,
+}
 import ./helpers {
-  billing, delete, is_link, mail, make_link, refusal, save_by_rename, save_in_place, seen_at,
-  store_folder, succeed,
+  active_now, billing, delete, is_link, mail, make_link, refusal, save_by_rename, save_in_place,
+  seen_at, store_folder, succeed,
 }
 
 fn with_tool(scene: fn()) {
@@ -336,5 +339,95 @@ test "releasing a path that the client has no file for leaves no dead link" with
   with_settings(() => {
     for command in ["inherit {mail}", "release {mail}"] { _ = succeed(command) }
     expect not is_link(mail) and seen_at(mail) is none
+  })
+}
+
+const editor = "/home/ann/.editorrc"
+
+// A switch from here has every kind of work to do: an edit to file, and a default to hand out.
+fn with_work_to_do(scene: fn()) {
+  with_settings(() => {
+    write_file(editor, "personal")
+    _ = succeed("add --shared {editor}")
+    wait(1s)
+    save_by_rename(billing, "acme code 2")
+    scene()
+  })
+}
+
+fn is_held(text: Str) -> Bool {
+  any number in 1..=4 {
+    held(number) == text and succeed("review").contains("{number}: ")
+  }
+}
+
+// Every path that's linked shows the active client's version.
+fn expect_one_client() {
+  client = active_now()
+  for path in [mail, billing, editor] {
+    if is_link(path) { expect seen_at(path) == version_for(client, path) }
+  }
+}
+
+// The edit is with the client that it was made for, or held, and is nowhere else.
+fn expect_kept(text: Str, path: Str, client: Str) {
+  expect version_for(client, path) == text or is_held(text)
+  expect version_for(if client == "acme" { "globex" } else { "acme" }, path) != text
+  expect default_for(path) != text
+}
+
+// Stops `command` before one of its file operations, saves an edit, and then lets it go on or kills
+// it. Returns false if it has fewer operations than that.
+fn race(command: Str, operation: Int, path: Str, by_rename: Bool, kills: Bool) -> Bool {
+  (outcome, made_for) = sim.pause_at_file_operation(
+    operation,
+    1m,
+    () => run_command(command),
+    caller => {
+      expect_one_client()
+      wait(1ms)
+      if by_rename {
+        save_by_rename(path, "racing edit")
+      } else {
+        save_in_place(path, "racing edit")
+      }
+
+      wait(1ms)
+      if kills { sim.kill(caller) }
+      active_now()
+    },
+  )
+
+  client = made_for else return false
+  expect_one_client()
+  if not kills { expect (outcome.exit_code, outcome.stderr) == (0, "") }
+  _ = succeed("repair")
+  expect is_link(mail) and is_link(billing) and is_link(editor)
+  expect_kept("racing edit", path, client)
+  if path != billing { expect version_for("acme", billing) == "acme code 2" }
+  true
+}
+
+test "an edit at any stage of a switch is kept for its client, even after a kill" with scenarios {
+  set_time_limit(300s)
+  operation = each(1..=480)
+  with_work_to_do(() => {
+    has_raced =
+      race("switch globex", operation, each(billing, editor), each(true, false), each(true, false))
+    if operation == 480 { expect not has_raced }  // So no stage was left out.
+  })
+}
+
+test "an edit at any stage of a change of default is kept, even after a kill" with scenarios {
+  set_time_limit(300s)
+  operation = each(1..=260)
+  with_settings(() => {
+    write_file(editor, "personal")
+    write_file("new", "new default")
+    save_in_place(billing, "acme code 2")
+    _ = succeed("add --shared {editor}")
+    has_raced =
+      race("default {editor} new", operation, editor, each(true, false), each(true, false))
+    if operation == 260 { expect not has_raced }  // So no stage was left out.
   })
 }

@@ -4,7 +4,7 @@ import io
 import ./attribution { Evidence }
 import ./exchange
 import ./layers
-import ./messages { Problem, problem, say, warn }
+import ./messages { Problem, describe, problem, say, warn }
 import ./names { Client, Managed, on_disk }
 import ./store { Store }
 import ./versions { File }
@@ -14,11 +14,11 @@ pub fn repair_links(edit profiles: Store) {
   exchange.finish(edit profiles)
   var broken = 0
   for path in copy profiles.state.managed {
-    repair_link(edit profiles, path) catch failure {
+    versions.despite_editors(() => repair_link(edit profiles, path)) catch failure {
       broken += 1
       warn(match failure {
         Problem(reason) => reason.message
-        io.Error(reason) => reason.unquoted()
+        io.Error(reason) => describe(reason)
       })
     }
   }

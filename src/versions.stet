@@ -4,6 +4,7 @@ import file_details
 import io
 import sha256
 import system { FileTime }
+import tasks
 import unix { FileInfo }
 
 pub type Mode = Int where 0 <= it <= 0o777
@@ -28,16 +29,36 @@ pub data File { version: Version, times: Times }
 
 pub type Found = missing | link(target: Text) | file(File) | other
 
-// Returns what has this name. Fails with :changed if it's a file that changes while it's read.
-pub fn look(path: Path) -> Found {
+const attempts = 5
+
+// Runs `work` again, after a pause, if it ran into another program that was saving the same file.
+pub fn despite_editors<T: Owned, E>(work: fn() -> T fails E | io.Error) -> T fails E | io.Error {
+  for _ in 1..attempts {
+    return work() catch io.Error { reason: :changed | :busy | :exists | :missing, .. } {
+      _ = tasks.sleep(50ms)
+      continue
+    }
+  }
+
+  work()
+}
+
+// Returns what has this name.
+pub fn look(path: Path) -> Found { despite_editors(() => look_once(path)) }
+
+fn look_once(path: Path) -> Found {
   before = file_details.metadata(path, follow: false) else return :missing
   if before.kind is :link {
-    return :link(system.decode_file_name(file_details.link_target(path)))
+    target = file_details.link_target(path) catch io.Error { reason: :invalid, .. } {
+      fail io.error(path, :changed)  // It's no longer a link.
+    }
+
+    return :link(system.decode_file_name(target))
   }
 
   if before.kind is not :file { return :other }
 
-  file = io.open(path)
+  file = file_details.open_regular_file(path)
   bytes = file.read_all()
   after = file_details.metadata_of(file)
   if not after.is_same_file(before) or after.changed != before.changed {
