@@ -76,3 +76,13 @@ pub fn active_now() -> Text {
     "{target.trim_prefix("clients/").trim_suffix("/files")}"
   })
 }
+
+// Makes an editor's saves survive a power cut.
+pub fn sync_saves(paths: [Str]) {
+  main_host().edit_disk(disk => with Fs, Disk, FileInfo, FileControl = edit disk {
+    for path in paths {
+      expect Disk.sync(io.open(on_disk(path)).handle, true) is :done
+      expect Disk.sync_parent(on_disk(path)) is :done
+    }
+  })
+}

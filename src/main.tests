@@ -4,7 +4,7 @@ import server/scenarios {
 }
 import ./helpers {
   active_now, billing, delete, is_link, mail, make_link, refusal, save_by_rename, save_in_place,
-  seen_at, store_folder, succeed,
+  seen_at, store_folder, succeed, sync_saves,
 }
 
 fn with_tool(scene: fn()) {
@@ -429,5 +429,57 @@ test "an edit at any stage of a change of default is kept, even after a kill" wi
     has_raced =
       race("default {editor} new", operation, editor, each(true, false), each(true, false))
     if operation == 260 { expect not has_raced }  // So no stage was left out.
+  })
+}
+
+test "after a kill, a power cut or a disk fault, the switch can be finished" with scenarios {
+  set_time_limit(120s)
+  with_work_to_do(() => {
+    save_by_rename(mail, "globex mail\nsignature")
+    sync_saves([mail, billing])
+    outcome = simulate(() => run_command("switch globex"))
+    expect_one_client()
+    if outcome.exit_code == 0 { expect active_now() == "globex" }
+
+    _ = succeed("switch globex")
+    power_loss()
+    expect [mail, billing, editor].all(path => is_link(path))
+    expect (seen_at(mail), seen_at(billing), seen_at(editor))
+      == ("globex mail", "globex code", "personal")
+    expect (version_for("acme", mail), version_for("acme", billing)) == ("acme mail", "acme code 2")
+    expect succeed("status").ends_with("{editor}\n1 edit is held for review\n")
+    expect is_held("globex mail\nsignature") and default_for(editor) == "personal"
+  })
+}
+
+test "a client still follows the default after a change of it is interrupted" with scenarios {
+  with_default(() => {
+    _ = simulate(() => run_command("default {mail} new"))
+    expect seen_at(mail) is some("personal" | "new default")
+    write_file("newer", "newer default")
+    _ = succeed("default {mail} newer")
+    expect seen_at(mail) == "newer default" and succeed("review") == "no edit is held\n"
+  })
+}
+
+test "an interrupted add, release or assign never leaves a path without its file" with scenarios {
+  set_time_limit(120s)
+  command = each("add --shared {editor}", "release {billing}", "assign 1 acme")
+  with_settings(() => {
+    hold_edit("signature")
+    write_file(editor, "personal")
+    _ = simulate(() => run_command(command))
+    expect (seen_at(editor), seen_at(billing)) == ("personal", "acme code")
+    _ = succeed("repair")
+    expect (seen_at(editor), seen_at(billing)) == ("personal", "acme code")
+    expect seen_at(mail) == "globex mail\nsignature"
+      or (seen_at(mail) == "acme mail" and is_held("globex mail\nsignature"))
+  })
+}
+
+test "two commands at once act as if one ran after the other" with scenarios {
+  set_time_limit(120s)
+  with_work_to_do(() => {
+    check_concurrent("switch globex", each("switch acme", "inherit {billing}"), reads: ["status"])
   })
 }
