@@ -483,3 +483,66 @@ test "two commands at once act as if one ran after the other" with scenarios {
     check_concurrent("switch globex", each("switch acme", "inherit {billing}"), reads: ["status"])
   })
 }
+
+table Who | client: Str {
+  acme    | "acme"
+  globex  | "globex"
+}
+
+table Where | path: Str {
+  mailrc    | mail
+  editorrc  | editor
+}
+
+type Step =
+  | switch(Who)
+  | save(Where, by_rename: Bool)
+  | set_default(Where)
+  | inherit(Where)
+  | repair
+
+type Steps = List<Step> where it.size <= 14
+
+// The model knows nothing of links: an edit is simply the active client's.
+test "any use of the program matches a simple model" (steps: Steps) with scenarios {
+  set_time_limit(120s)
+  with_clients(() => {
+    write_file(mail, "acme mail")
+    write_file(editor, "personal")
+    for command in ["add {mail}", "add --shared {editor}"] { _ = succeed(command) }
+    var active = Who.acme
+    var own = Map<(Who, Where), Text>.of_pairs([((:acme, :mailrc), "acme mail")])
+    var defaults = Map<Where, Text>.of_pairs([(:editorrc, "personal")])
+
+    for index, step in steps {
+      text = "text {index}"
+      match step {
+        :switch(who) => {
+          _ = succeed("switch {who.client}")
+          active = who
+        }
+        :save(place, by_rename) => {
+          if by_rename { save_by_rename(place.path, text) } else { save_in_place(place.path, text) }
+          own[(active, place)] = text
+        }
+        :set_default(place) => {
+          write_file("new", text)
+          _ = succeed("default {place.path} new")
+          defaults[place] = text
+        }
+        :inherit(place) => {
+          _ = succeed("inherit {place.path}")
+          _ = own.swap_remove((active, place))
+        }
+        :repair => _ = succeed("repair")
+      }
+
+      for place in Where.all {
+        expect seen_at(place.path) == (own.get((active, place)) else defaults.get(place))
+        expect default_for(place.path) == defaults.get(place)
+      }
+    }
+
+    expect succeed("review") == "no edit is held\n"
+  })
+}
