@@ -42,7 +42,7 @@ pub fn is_intact(profiles: Store, path: Managed) -> Bool {
 
 fn repair_link(edit profiles: Store, path: Managed) {
   // A stray is only replaced once it's in a profile, or held.
-  claim before exchange.replace(_, _, _, _, _) { last rescue returned _ }
+  claim before exchange.replace(_, _, side, _, _) { side is not :outside or last rescue returned _ }
 
   match versions.look(on_disk(path)) {
     :link(target) if target == profiles.link_target(path) => {}
