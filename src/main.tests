@@ -208,6 +208,13 @@ test "a held edit is listed, and goes to the client that it's assigned to" with 
   })
 }
 
+test "an edit that's saved twice is held once, and reported both times" with scenarios {
+  with_settings(() => {
+    for _ in 0..2 { hold_edit("signature") }
+    expect held(1) is not none and held(2) is none
+  })
+}
+
 test "discarding one held edit keeps the others, and its number isn't used again" with scenarios {
   with_settings(() => {
     hold_edit("one")

@@ -109,12 +109,23 @@ pub fn Store.folder_above(self, client: Client, path: Managed) -> Path {
   @inside(names.folder_of("{profile_folder(client)}{path}"))
 }
 
-// Keeps an edit for review. Holding it again, as a run does after a kill, adds nothing.
+// Keeps an edit for review. Holding it again, as a run does after a kill, only repeats the message.
 pub fn Store.hold(edit self, path: Managed, version: Version, doubt: Doubt) {
+  number = @find_held(path, version) else @add_held(path, version, doubt)
+  say("held an edit of {path} for review as number {number}: {doubt.explanation}")
+}
+
+fn Store.find_held(self, path: Managed, version: Version) -> Int? {
   for held in @state.held {
-    if held.path == path and versions.read(@held_file(held.number))?.version == version { return }
+    if held.path == path and versions.read(@held_file(held.number))?.version == version {
+      return held.number
+    }
   }
 
+  none
+}
+
+fn Store.add_held(edit self, path: Managed, version: Version, doubt: Doubt) -> Int {
   number = @state.edits_ever_held + 1
   @save("held/{number}", version)
   @change_state(state => {
@@ -122,7 +133,7 @@ pub fn Store.hold(edit self, path: Managed, version: Version, doubt: Doubt) {
     state.edits_ever_held = number
   })
 
-  say("held an edit of {path} for review as number {number}: {doubt.explanation}")
+  number
 }
 
 // Also removes any file that an earlier call left behind when it was killed.
