@@ -1,4 +1,5 @@
 import sim
+import tasks
 import server/scenarios {
   check_all_or_nothing, check_concurrent, power_loss, read_file, wait, run_command, write_file,
 }
@@ -436,6 +437,22 @@ test "an edit at any stage of a change of default is kept, even after a kill" wi
     has_raced =
       race("default {editor} new", operation, editor, each(true, false), each(true, false))
     if operation == 260 { expect not has_raced }  // So no stage was left out.
+  })
+}
+
+test "a program that never stops replacing a link stops the switch" with scenarios {
+  sim.set_max_delay(0ms)  // If reads took longer than the saves, no repair would even begin.
+  with_settings(() => {
+    (message, _) = tasks.all(
+      () => refusal("switch globex"),
+      () => for number in 0..3000 {
+        save_by_rename(mail, "save {number}")
+        wait(1ms)
+      },
+    )
+
+    expect message == "some program keeps replacing the links: close it, and try again"
+    expect (active_now(), seen_at(billing)) == ("acme", "acme code")
   })
 }
 
