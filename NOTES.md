@@ -20,3 +20,17 @@
 5. After a kill at any stage, the next command carries on, and the rules above still hold.
 6. A client gets the default of each file until it has its own version, and a new default never
    replaces a client's own version.
+
+## Other rules that a user would notice
+- Only regular files are managed, each by its path with the links in its folders resolved.
+- A client's version is its own as soon as its bytes or its mode differ from the copy of the default
+  that it was given. An edit that ends up exactly like that copy still follows the default.
+- A stray looks like another client's version if, of the lines that tell the two clients' versions
+  apart, it has some of the other's and none of the active client's. Indentation doesn't count.
+- Deleting a link isn't an edit. The link comes back, and so do any missing folders above it.
+- A stray that some program still has open for writing stops the switch, and so does a program that
+  replaces a link again in each of five rounds of repairs.
+- If a path can't be repaired after the flip, the client has changed, and the command says so and
+  exits with 1.
+- A released path's versions and default stay in the store, and apply again if it's added again.
+- A command waits while another is running, except for `current`.
