@@ -11,8 +11,12 @@ import ./names { Client, Managed }
 import ./store { Store }
 import ./versions { File, Fingerprint, Version }
 
-// A path has two fingerprints while its copy is being replaced, since a kill may leave either.
-data Inherited { given: Map<Managed, List<Fingerprint>> = Map() }
+data Inherited {
+  // A path has two fingerprints while its copy is being replaced, since a kill may leave either.
+  given: Map<Managed, List<Fingerprint>> = Map(),
+  is_refreshing: Bool = false,
+}
+
 Inherited is Json { is_saved = true }
 
 pub type Layer = own | current_default | outdated_default
@@ -48,12 +52,12 @@ pub fn each_standing<E>(profiles: Store, client: Client, visit: fn(Standing) fai
 // Brings the client's copies of the defaults up to date.
 pub fn refresh(edit profiles: Store, client: Client) {
   saved = read_inherited(profiles, client)
+
+  // What an interrupted refresh did can be seen, but may not be on the disk yet.
+  if saved.is_refreshing { profiles.sync_client(client) }
+
   var inherited = copy saved, outdated = List<Standing>()
   for path in profiles.state.managed {
-    // Even if there's no file, a program has to be able to create it through the link.
-    folder = profiles.folder_above(client, path)
-    if not io.exists(folder) { io.make_folders(folder) }
-
     standing = standing_of(profiles, client, path, saved)
     match standing.layer {
       :own => inherited.set(path, [])
@@ -65,9 +69,14 @@ pub fn refresh(edit profiles: Store, client: Client) {
     }
   }
 
+  // Even where there's no file, a program has to be able to create one through the link.
+  lacking_folder =
+    profiles.state.managed.filter(path => not io.exists(profiles.folder_above(client, path)))
+  inherited.is_refreshing = not outdated.is_empty() or not lacking_folder.is_empty()
   if inherited != saved { save_inherited(profiles, client, inherited) }
-  if outdated.is_empty() { return }
+  if not inherited.is_refreshing { return }
 
+  for path in lacking_folder { io.make_folders(profiles.folder_above(client, path)) }
   for standing in outdated {
     if standing.default is some(version) {
       write(edit profiles, client, standing.path, standing.present, version)
@@ -78,6 +87,7 @@ pub fn refresh(edit profiles: Store, client: Client) {
     inherited.set(standing.path, [standing.default])
   }
 
+  inherited.is_refreshing = false
   save_inherited(profiles, client, inherited)
 }
 

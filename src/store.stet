@@ -105,6 +105,8 @@ pub fn Store.save_previous(self, client: Client, path: Managed, version: Version
   @save("clients/{client}/previous{path}", version)
 }
 
+pub fn Store.sync_client(self, client: Client) { io.sync_tree(@inside("clients/{client}")) }
+
 pub fn Store.folder_above(self, client: Client, path: Managed) -> Path {
   @inside(names.folder_of("{profile_folder(client)}{path}"))
 }
