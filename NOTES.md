@@ -23,6 +23,8 @@
 
 ## Other rules that a user would notice
 - Only regular files are managed, each by its path with the links in its folders resolved.
+- A change of mode alone counts as an edit. Only the nine permission bits are kept.
+- The names `.oneclient-slot` and `.oneclient-draft` are reserved in each managed path's folder.
 - A client's version is its own as soon as its bytes or its mode differ from the copy of the default
   that it was given. An edit that ends up exactly like that copy still follows the default.
 - A stray looks like another client's version if, of the lines that tell the two clients' versions

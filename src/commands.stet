@@ -90,7 +90,10 @@ fn read_addition(profiles: Store, path: Managed) -> Version {
     fail problem("{path} is inside oneclient's own folder")
   }
 
-  if names.file_name_of(path) == exchange.slot_name { fail problem("{path} is oneclient's own") }
+  if exchange.is_scratch_name(names.file_name_of(path)) {
+    fail problem("{path} is oneclient's own")
+  }
+
   exchange.check_closed(on_disk(path))
   match versions.look(on_disk(path)) {
     :file(file) => file.version

@@ -10,9 +10,12 @@ import json { Json }
 import ./messages { problem }
 import ./names { Client, Managed, on_disk }
 import ./store { Store }
-import ./versions { Version }
+import ./versions { Fingerprint, Version }
 
-pub const slot_name = ".oneclient-slot"
+const slot_name = ".oneclient-slot"
+const draft_name = ".oneclient-draft"
+
+pub fn is_scratch_name(name: Str) -> Bool { name == slot_name or name == draft_name }
 
 // Either the managed path itself, or a client's version of it. The defaults aren't a Side, so
 // nothing here can change them.
@@ -20,9 +23,14 @@ pub type Side = outside | profile(Client)
 
 pub type Replacement = link | file(Version) | nothing
 
-// `known` has the digests of the versions that may be thrown away if they turn up in the slot.
-data Exchange { path: Managed, side: Side, known: List<Text> }
-Exchange is Json { is_saved = true }
+// `disposable` has the versions that may be thrown away if they turn up in the slot. An older
+// record has none, since its digests left out the mode, and so whatever is in its slot is held.
+data Exchange { path: Managed, side: Side, disposable: List<Fingerprint> = [] }
+
+Exchange is Json {
+  is_saved = true
+  removed = ["known"]
+}
 
 fn record_file(profiles: Store) -> Path { "{profiles.root}/exchange.json" }
 
@@ -30,6 +38,14 @@ fn Exchange.target(self, profiles: Store) -> Path {
   match @side {
     :outside => on_disk(@path)
     :profile(client) => profiles.profile_file(client, @path)
+  }
+}
+
+// A replacement gets its mode here, since an unfinished one in the slot would look like an edit.
+fn Exchange.draft(self, profiles: Store) -> Path {
+  match @side {
+    :outside => on_disk(names.join(names.folder_of(@path), draft_name))
+    :profile(_) => profiles.draft_file()
   }
 }
 
@@ -51,9 +67,9 @@ pub fn replace(
   replacement: Replacement,
 ) {
   finish(edit profiles)
-  var exchange = Exchange { path, side, known: [] }
-  if seen is some(version) { exchange.known.push(version.digest()) }
-  if replacement is :file(version) { exchange.known.push(version.digest()) }
+  var exchange = Exchange { path, side }
+  if seen is some(version) { exchange.disposable.push(version.fingerprint()) }
+  if replacement is :file(version) { exchange.disposable.push(version.fingerprint()) }
   io.save(record_file(profiles), json.encode(exchange))
   displace(profiles, exchange, replacement) catch e {
     finish(edit profiles)
@@ -68,7 +84,11 @@ fn displace(profiles: Store, exchange: Exchange, replacement: Replacement) {
   slot = exchange.slot(profiles)
   match replacement {
     :link => file_details.make_symlink(on_disk(profiles.link_target(exchange.path)), slot)
-    :file(version) => versions.write_draft(slot, version)
+    :file(version) => {
+      draft = exchange.draft(profiles)
+      versions.write_draft(draft, version)
+      io.rename_new(draft, slot)
+    }
     :nothing => return io.rename_new(target, slot)
   }
 
@@ -90,6 +110,8 @@ pub fn finish(edit profiles: Store) {
     io.remove(slot)
   }
 
+  draft = exchange.draft(profiles)
+  if io.exists(draft) { io.remove(draft) }
   io.remove(record)
 }
 
@@ -97,7 +119,7 @@ pub fn finish(edit profiles: Store) {
 fn rescue(edit profiles: Store, exchange: Exchange, slot: Path) {
   check_closed(slot)
   match versions.look(slot) {
-    :file(file) => if not exchange.known.has(file.version.digest()) {
+    :file(file) => if not exchange.disposable.has(file.version.fingerprint()) {
       profiles.hold(exchange.path, file.version, :raced)
     }
     :missing => {}

@@ -18,7 +18,7 @@ fn held_texts(profiles: Store) -> List<Text> {
 
 test "the version that was seen is replaced, and nothing is left behind" {
   var profiles = store.open()
-  io.save(on_disk(mail), "seen")
+  io.save_private(on_disk(mail), "seen")
   replace(edit profiles, mail, :outside, version_of("seen"), :link)
   expect versions.look(on_disk(mail)) == :link(profiles.link_target(mail))
   expect io.list_names("/home/ann") == [".local", ".mailrc"]
@@ -27,15 +27,25 @@ test "the version that was seen is replaced, and nothing is left behind" {
 
 test "a version that wasn't seen is held" {
   var profiles = store.open()
-  io.save(on_disk(mail), "saved since")
+  io.save_private(on_disk(mail), "saved since")
   replacement: Replacement = each(:link, :nothing, :file(version_of("new")))
   replace(edit profiles, mail, :outside, version_of("seen"), replacement)
   expect held_texts(profiles) == ["saved since"]
 }
 
+test "the slot of a record from before modes were recorded is held" {
+  var profiles = store.open()
+  io.save_private("/home/ann/.oneclient-slot", "seen")
+  digest = version_of("seen").fingerprint().digest
+  record = `{"path":"/home/ann/.mailrc","side":"outside","known":["DIGEST"]}`
+  io.save(record_file(profiles), record.replace("DIGEST", digest))
+  finish(edit profiles)
+  expect held_texts(profiles) == ["seen"] and not is_unfinished(profiles)
+}
+
 test "a file stays if it's open for writing, or the disk can't swap" {
   var profiles = store.open()
-  io.save(on_disk(mail), "seen")
+  io.save_private(on_disk(mail), "seen")
   Fs.supports_swaps = each(true, false)
   _writer = if Fs.supports_swaps { some(io.open_to_write(on_disk(mail))) } else { none }
   expect replace(edit profiles, mail, :outside, version_of("seen"), :link) fails io.Error { .. }
@@ -46,7 +56,7 @@ test "a file stays if it's open for writing, or the disk can't swap" {
 test "a power cut at any stage doesn't lose a version that wasn't seen" {
   cut_after = each(0..60)
   _ = store.open()
-  io.save(on_disk(mail), "saved since")
+  io.save_private(on_disk(mail), "saved since")
   Disk.power_loss_after = cut_after
   is_done = replace_until_cut()
   if cut_after == 59 { expect is_done }  // So no stage was left out.

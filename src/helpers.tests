@@ -3,6 +3,7 @@ import file_details
 import io
 import server/scenarios { main_host, run_command }
 import ./names { on_disk }
+import ./versions { Mode, Version }
 
 pub const store_folder = "/home/ann/.local/share/oneclient"
 
@@ -29,6 +30,12 @@ pub fn is_link(path: Str) -> Bool {
   })
 }
 
+pub fn exists(path: Str) -> Bool {
+  main_host().edit_disk(disk => with Fs, Disk, FileInfo, FileControl = edit disk {
+    io.exists(on_disk(path))
+  })
+}
+
 // What a program that opens the path would read.
 pub fn seen_at(path: Str) -> Text? {
   main_host().edit_disk(disk => with Fs, Disk, FileInfo, FileControl = edit disk {
@@ -52,6 +59,23 @@ pub fn save_by_rename(path: Str, text: Str) {
   main_host().edit_disk(disk => with Fs, Disk, FileInfo, FileControl = edit disk {
     io.create_new(on_disk("{path}.new"), none).write_at(0, text)
     expect Fs.rename(:path(on_disk("{path}.new")), :path(on_disk(path))) is :done
+  })
+}
+
+// Follows a link, as chmod does.
+pub fn set_mode(path: Str, mode: Mode) {
+  main_host().edit_disk(disk => with Fs, Disk, FileInfo, FileControl = edit disk {
+    file_details.chmod(on_disk(io.real_path(on_disk(path))), mode)
+  })
+}
+
+pub fn version_of(text: Str, mode: Mode) -> Version { Version { bytes: copy text.bytes, mode } }
+
+// Like `seen_at`, with the mode.
+pub fn version_at(path: Str) -> Version? {
+  text = try seen_at(path)
+  main_host().edit_disk(disk => with Fs, Disk, FileInfo, FileControl = edit disk {
+    some(version_of(text, file_details.metadata_of(io.open(on_disk(path))).mode & 0o777))
   })
 }
 

@@ -3,9 +3,10 @@ import tasks
 import server/scenarios {
   check_all_or_nothing, check_concurrent, power_loss, read_file, wait, run_command, write_file,
 }
+import ./versions
 import ./helpers {
-  active_now, billing, delete, is_link, mail, make_link, refusal, save_by_rename, save_in_place,
-  seen_at, store_folder, succeed, sync_saves,
+  active_now, billing, delete, exists, is_link, mail, make_link, refusal, save_by_rename,
+  save_in_place, seen_at, set_mode, store_folder, succeed, sync_saves, version_at, version_of,
 }
 
 fn with_tool(scene: fn()) {
@@ -90,6 +91,8 @@ test "if one file can't be added, none is" with scenarios {
       ("/home/ann/link", "isn't a regular file"),
       ("/home/ann/.local", "isn't a regular file"),
       ("/home/ann/..", "doesn't name a file"),
+      ("/home/ann/.oneclient-slot", "is oneclient's own"),
+      ("/home/ann/.oneclient-draft", "is oneclient's own"),
       ("{store_folder}/state.json", "is inside oneclient's own folder"),
     )
 
@@ -384,9 +387,9 @@ fn expect_kept(text: Str, path: Str, client: Str) {
   expect default_for(path) != text
 }
 
-// Stops `command` before one of its file operations, saves an edit, and then lets it go on or kills
-// it. Returns false if it has fewer operations than that.
-fn race(command: Str, operation: Int, path: Str, by_rename: Bool, kills: Bool) -> Bool {
+// Stops `command` before one of its file operations, makes a change, lets it go on or kills it, and
+// then repairs. Returns who was active at the change, or none if it has fewer operations than that.
+fn interrupt(command: Str, operation: Int, kills: Bool, change: concurrent fn()) -> Text? {
   (outcome, made_for) = sim.pause_at_file_operation(
     operation,
     1m,
@@ -394,22 +397,26 @@ fn race(command: Str, operation: Int, path: Str, by_rename: Bool, kills: Bool) -
     caller => {
       expect_one_client()
       wait(1ms)
-      if by_rename {
-        save_by_rename(path, "racing edit")
-      } else {
-        save_in_place(path, "racing edit")
-      }
-
+      change()
       wait(1ms)
       if kills { sim.kill(caller) }
       active_now()
     },
   )
 
-  client = made_for else return false
+  client = try made_for
   expect_one_client()
   if not kills { expect (outcome.exit_code, outcome.stderr) == (0, "") }
   _ = succeed("repair")
+  client
+}
+
+// Saves an edit in the middle of `command`. Returns false if that has ended by then.
+fn race(command: Str, operation: Int, path: Str, by_rename: Bool, kills: Bool) -> Bool {
+  client = interrupt(command, operation, kills, () => {
+    if by_rename { save_by_rename(path, "racing edit") } else { save_in_place(path, "racing edit") }
+  }) else return false
+
   expect is_link(mail) and is_link(billing) and is_link(editor)
   expect_kept("racing edit", path, client)
   if path != billing { expect version_for("acme", billing) == "acme code 2" }
@@ -437,6 +444,62 @@ test "an edit at any stage of a change of default is kept, even after a kill" wi
     has_raced =
       race("default {editor} new", operation, editor, each(true, false), each(true, false))
     if operation == 260 { expect not has_raced }  // So no stage was left out.
+  })
+}
+
+// The active client has this version of the path, or else it's the one edit that's held.
+fn expect_shown_or_held(path: Str, text: Str, mode: versions.Mode) {
+  if version_at(path) == version_of(text, mode) {
+    expect succeed("review") == "no edit is held\n"
+  } else {
+    expect version_at("{store_folder}/held/1") == version_of(text, mode)
+    expect succeed("review").starts_with("1: {path}\n") and held(2) is none
+  }
+}
+
+test "a change of a stray's mode at any stage of a repair is kept, even after a kill"
+    with scenarios {
+  set_time_limit(120s)
+  operation = each(1..=260)
+  with_settings(() => {
+    save_by_rename(mail, "edit")
+    set_mode(mail, 0o644)
+    if interrupt("repair", operation, each(true, false), () => set_mode(mail, 0o600)) is not none {
+      expect operation < 260  // So no stage was left out.
+      expect_shown_or_held(mail, "edit", 0o600)
+    }
+  })
+}
+
+// The new default has the same bytes, and 600 is also the mode that its copy is first written with.
+test "a change of mode at any stage of a change of default is kept, even after a kill"
+    with scenarios {
+  set_time_limit(120s)
+  operation = each(1..=260)
+  with_default(() => {
+    write_file("new", "personal")
+    set_mode("/here/new", 0o755)
+    kills = each(true, false)
+    if interrupt("default {mail} new", operation, kills, () => set_mode(mail, 0o600)) is not none {
+      expect operation < 260  // So no stage was left out.
+      expect_shown_or_held(mail, "personal", 0o600)
+    }
+  })
+}
+
+test "a release that's killed at any stage leaves no scratch file, and holds nothing"
+    with scenarios {
+  operation = each(1..=120)
+  with_settings(() => {
+    set_mode(billing, 0o644)
+    if interrupt("release {billing}", operation, kills: true, () => {}) is not none {
+      expect operation < 120  // So no stage was left out.
+      expect version_at(billing) == version_of("acme code", 0o644)
+      expect succeed("review") == "no edit is held\n"
+      for name in ["slot", "draft"] {
+        expect not exists("/home/ann/.config/billing/.oneclient-{name}")
+      }
+    }
   })
 }
 

@@ -85,9 +85,11 @@ pub fn Store.held_file(self, number: Int) -> Path { "{@root}/held/{number}" }
 // What the link at a managed path holds. It's the same for every client.
 pub fn Store.link_target(self, path: Managed) -> Text { "{@real_root}/current{path}" }
 
+pub fn Store.draft_file(self) -> Path { "{@root}/draft" }
+
 // Writes a version to a scratch file, from which it can be renamed to anywhere in the store.
 pub fn Store.draft(self, version: Version) -> Path {
-  file: Path = "{@root}/draft"
+  file = @draft_file()
   versions.write_draft(file, version)
   file
 }

@@ -12,11 +12,11 @@ pub type Mode = Int where 0 <= it <= 0o777
 // Programs such as ssh refuse a file with the wrong mode, so that's part of a version.
 pub data Version { bytes: List<u8>, mode: Mode }
 
-pub fn Version.digest(self) -> Text { codec.hex(sha256.sha256(@bytes)) }
-
 pub data Fingerprint { digest: Text, mode: Mode }
 
-pub fn Version.fingerprint(self) -> Fingerprint { Fingerprint { digest: @digest(), mode: @mode } }
+pub fn Version.fingerprint(self) -> Fingerprint {
+  Fingerprint { digest: codec.hex(sha256.sha256(@bytes)), mode: @mode }
+}
 
 // When a file was made, as the file system recorded it.
 pub data Times {
