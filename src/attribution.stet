@@ -81,10 +81,22 @@ fn doubt_about_times(times: Times, turn: Turn) -> Doubt? {
   }
 }
 
+spec fn has_line(contents: [u8], line: [u8]) -> Bool {
+  line.size > 0 and any raw_line in contents.split('\n') { raw_line.trim() == line }
+}
+
+spec fn has_line_only_of(stray: [u8], one: [u8], other: [u8]) -> Bool {
+  any line in stray.split('\n') {
+    has_line(one, line.trim()) and not has_line(other, line.trim())
+  }
+}
+
 // Whether a stray seems to have been made from `other`, as when an editor was left open across a
 // switch. Of the lines that tell the two versions apart, it has some of `other`'s and none of
 // `own`'s.
 pub fn looks_copied(stray: [u8], own: [u8], other: [u8]) -> Bool {
+  claim result == (has_line_only_of(stray, other, own) and not has_line_only_of(stray, own, other))
+
   own_lines = line_set(own)
   other_lines = line_set(other)
   var has_other_line = false
@@ -98,6 +110,8 @@ pub fn looks_copied(stray: [u8], own: [u8], other: [u8]) -> Bool {
 }
 
 fn line_set(contents: [u8]) -> Set<List<u8>> {
+  claim every line: List<u8> { result.has(line) == has_line(contents, line) }
+
   var lines = Set<List<u8>>()
   for line in contents.split('\n') {
     if not line.trim().is_empty() { lines.add(copy line.trim()) }

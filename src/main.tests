@@ -146,6 +146,20 @@ test "a buffer that's saved after a switch is held" with scenarios {
   })
 }
 
+test "a buffer is held whichever of several clients it came from" with scenarios {
+  with_settings(() => {
+    for client in ["hooli", "initech", "umbrella"] { _ = succeed("new {client}") }
+    for client in ["initech", "umbrella"] {  // Hooli has no such file.
+      write_file("{store_folder}/clients/{client}/files{mail}", "{client} mail")
+    }
+
+    buffer = "{each("globex", "initech", "umbrella")} mail\nsignature"
+    save_by_rename(mail, buffer)
+    expect succeed("repair").contains("it looks like another client's version")
+    expect (seen_at(mail), held(1)) == ("acme mail", buffer)
+  })
+}
+
 test "a stray from before the flip is held, if someone flips the link by hand" with scenarios {
   with_settings(() => {
     save_by_rename(mail, "acme edit")

@@ -84,6 +84,27 @@ fn rescue(edit profiles: Store, path: Managed, stray: File) {
   if verdict is :file { say("filed an edit of {path} with {client}") }
 }
 
+// Whether `other`'s version of the path has been read, and comparing it gives this answer.
+spec fn is_compared(
+  other: Client,
+  path: Managed,
+  stray: File,
+  own: File?,
+  looks_copied: Bool,
+) -> Bool {
+  any layers.own(_, owner, read_path) returned found {
+    owner == other
+      and read_path == path
+      and looks_copied
+        == (found is some(theirs)
+          and attribution.looks_copied(
+            stray.version.bytes,
+            own?.version.bytes else [],
+            theirs.version.bytes,
+          ))
+  }
+}
+
 fn resembles_another_client(
   profiles: Store,
   client: Client,
@@ -91,6 +112,19 @@ fn resembles_another_client(
   stray: File,
   own: File?,
 ) -> Bool {
+  // It only says no after comparing the stray with every other client's version.
+  claim if succeeds and not result {
+    every other in profiles.state.clients {
+      other == client or is_compared(other, path, stray, own, looks_copied: false)
+    }
+  }
+
+  claim if succeeds and result {
+    any other in profiles.state.clients {
+      other != client and is_compared(other, path, stray, own, looks_copied: true)
+    }
+  }
+
   own_bytes = own?.version.bytes else []
   for other in profiles.state.clients {
     if other == client { continue }
