@@ -1,7 +1,8 @@
 import sim
 import tasks
 import server/scenarios {
-  check_all_or_nothing, check_concurrent, power_loss, read_file, wait, run_command, write_file,
+  check_all_or_nothing, check_concurrent, power_loss, read_file, start_command, wait, run_command,
+  write_file,
 }
 import ./versions
 import ./helpers {
@@ -514,6 +515,56 @@ test "a release that's killed at any stage leaves no scratch file, and holds not
         expect not exists("/home/ann/.config/billing/.oneclient-{name}")
       }
     }
+  })
+}
+
+// Kills a switch in the pause between its flip and its last look at the links.
+fn switch_until_flip() {
+  _switch = start_command("switch globex")
+  while active_now() != "globex" { wait(1ms) }
+  scenarios.kill()
+}
+
+// The simulated disk records no time of creation, so writing a stray again hides its age.
+test "a stray that slips in before a killed switch's flip is held, even if it's written again"
+    with scenarios {
+  set_time_limit(120s)
+  operation = each(1..=120)
+  with_settings(() => {
+    (_, made_for) = sim.pause_at_file_operation(
+      operation,
+      1m,
+      () => switch_until_flip(),
+      _ => {
+        save_by_rename(mail, "begun")
+        active_now()
+      },
+    )
+
+    if operation == 120 { expect made_for is none }  // So no stage was left out.
+    if made_for == "acme" and not is_link(mail) {
+      wait(1s)
+      save_in_place(mail, "begun and finished")
+      expect succeed(each("repair", "switch globex", "switch acme")).contains("don't show when")
+      expect (version_for("globex", mail), held(1)) == ("globex mail", "begun and finished")
+    }
+  })
+}
+
+test "after a killed switch, strays are held until a repair has succeeded" with scenarios {
+  with_settings(() => {
+    switch_until_flip()
+    expect succeed("status").ends_with("a command was interrupted: run repair\n")
+    make_link(billing, "/etc/code")
+    _ = refusal("repair")
+    delete(billing)
+
+    wait(1s)
+    save_by_rename(mail, "first")
+    expect succeed("repair").contains("its times don't show when it was made")
+    save_by_rename(mail, "second")
+    expect succeed("repair").starts_with("filed an edit of {mail} with globex")
+    expect (seen_at(mail), held(1)) == ("second", "first")
   })
 }
 

@@ -11,10 +11,21 @@ import ./versions { File }
 
 // Repairs every path that it can, and then fails if there's one that it couldn't.
 pub fn repair_links(edit profiles: Store) {
+  // An unfinished switch stays marked until every path has been repaired.
+  spec mark = old profiles.state.switching_to
+  claim before repair_link(repairing, _) { repairing.state.switching_to == mark }
+  claim profiles.state.switching_to == if succeeds { none } else { mark }
+
   exchange.finish(edit profiles)
   var broken = 0
   for path in copy profiles.state.managed {
-    versions.despite_editors(() => repair_link(edit profiles, path)) catch failure {
+    invariant profiles.state.switching_to == mark
+
+    versions.despite_editors(() => {
+      invariant profiles.state.switching_to == mark
+
+      repair_link(edit profiles, path)
+    }) catch failure {
       broken += 1
       warn(match failure {
         Problem(reason) => reason.message
@@ -41,6 +52,8 @@ pub fn is_intact(profiles: Store, path: Managed) -> Bool {
 }
 
 fn repair_link(edit profiles: Store, path: Managed) {
+  claim profiles.state.switching_to == old profiles.state.switching_to
+
   // A stray is only replaced once it's in a profile, or held.
   claim before exchange.replace(_, _, side, _, _) { side is not :outside or last rescue returned _ }
 

@@ -169,6 +169,20 @@ fn client_at(link: Path) -> Client? {
 
 // The link's own times say when it was flipped, by the same clock that dates the edits.
 pub fn Store.active_turn(self) -> (Client, Turn)? {
+  // A turn never counts as checked while the switch that began it is unfinished.
+  claim if succeeds and result is some((active, turn)) {
+    turn.is_checked == (@state.switching_to != active)
+  }
+
+  // The client is the link's, and the turn begins at the later of the link's two times.
+  claim if succeeds and result is some((active, turn)) {
+    last client_at returned some(linked)
+      and active == linked
+      and last file_details.metadata(_, follow) returned some(seen)
+      and not follow
+      and turn.since == (if seen.modified < seen.changed { seen.changed } else { seen.modified })
+  }
+
   link: Path = "{@root}/current"
   client = try client_at(link)
   details = try file_details.metadata(link, follow: false)
