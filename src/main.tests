@@ -4,7 +4,7 @@ import server/scenarios {
   check_all_or_nothing, check_concurrent, power_loss, read_file, start_command, wait, run_command,
   write_file,
 }
-import ./versions
+import ./versions { Mode, Version }
 import ./helpers {
   active_now, billing, delete, exists, is_link, mail, make_link, refusal, save_by_rename,
   save_in_place, seen_at, set_mode, store_folder, succeed, sync_saves, version_at, version_of,
@@ -278,6 +278,26 @@ test "a new default reaches just the clients that have no version of their own" 
   })
 }
 
+test "a change of mode alone makes a client's version its own" with scenarios {
+  with_default(() => {
+    if each(true, false) { save_by_rename(mail, "personal") }
+    set_mode(mail, 0o400)
+    for command in ["default {mail} new", "switch globex"] { _ = succeed(command) }
+    expect seen_at(mail) == "new default"
+    _ = succeed("switch acme")
+    expect version_at(mail) == version_of("personal", 0o400)
+    expect succeed("status").ends_with("own      {mail}\n")
+  })
+}
+
+test "a change of the default's mode alone reaches the clients" with scenarios {
+  with_default(() => {
+    set_mode("{store_folder}/defaults{mail}", 0o400)
+    _ = succeed(each("repair", "switch globex"))
+    expect version_at(mail) == version_of("personal", 0o400)
+  })
+}
+
 test "a default can be changed or removed by hand" with scenarios {
   with_default(() => {
     save_in_place("{store_folder}/defaults{mail}", "by hand")
@@ -463,7 +483,7 @@ test "an edit at any stage of a change of default is kept, even after a kill" wi
 }
 
 // The active client has this version of the path, or else it's the one edit that's held.
-fn expect_shown_or_held(path: Str, text: Str, mode: versions.Mode) {
+fn expect_shown_or_held(path: Str, text: Str, mode: Mode) {
   if version_at(path) == version_of(text, mode) {
     expect succeed("review") == "no edit is held\n"
   } else {
@@ -639,6 +659,7 @@ test "two commands at once act as if one ran after the other" with scenarios {
 table Who | client: Str {
   acme    | "acme"
   globex  | "globex"
+  initech | "initech"
 }
 
 table Where | path: Str {
@@ -649,6 +670,7 @@ table Where | path: Str {
 type Step =
   | switch(Who)
   | save(Where, by_rename: Bool)
+  | chmod(Where)
   | set_default(Where)
   | inherit(Where)
   | repair
@@ -661,26 +683,33 @@ test "any use of the program matches a simple model" (steps: Steps) with scenari
   with_clients(() => {
     write_file(mail, "acme mail")
     write_file(editor, "personal")
-    for command in ["add {mail}", "add --shared {editor}"] { _ = succeed(command) }
-    var active = Who.acme
-    var own = Map<(Who, Where), Text>.of_pairs([((:acme, :mailrc), "acme mail")])
-    var defaults = Map<Where, Text>.of_pairs([(:editorrc, "personal")])
+    for command in ["new initech", "add {mail}", "add --shared {editor}"] { _ = succeed(command) }
+    var active = Who.acme, own = Map<(Who, Where), Version>(), defaults = Map<Where, Version>()
+    own[(:acme, :mailrc)] = version_of("acme mail", 0o644)
+    defaults[:editorrc] = version_of("personal", 0o644)
 
     for index, step in steps {
-      text = "text {index}"
+      fresh = version_of("text {index}", 0o700 + index)  // Unlike any earlier one in both parts.
       match step {
         :switch(who) => {
           _ = succeed("switch {who.client}")
           active = who
         }
         :save(place, by_rename) => {
+          text = "text {index}"
           if by_rename { save_by_rename(place.path, text) } else { save_in_place(place.path, text) }
-          own[(active, place)] = text
+          set_mode(place.path, fresh.mode)
+          own[(active, place)] = fresh
+        }
+        :chmod(place) => if (own.get((active, place)) else defaults.get(place)) is some(shown) {
+          set_mode(place.path, fresh.mode)
+          own[(active, place)] = Version { ..shown, mode: fresh.mode }
         }
         :set_default(place) => {
-          write_file("new", text)
+          write_file("new", fresh.bytes)
+          set_mode("/here/new", fresh.mode)
           _ = succeed("default {place.path} new")
-          defaults[place] = text
+          defaults[place] = fresh
         }
         :inherit(place) => {
           _ = succeed("inherit {place.path}")
@@ -690,8 +719,16 @@ test "any use of the program matches a simple model" (steps: Steps) with scenari
       }
 
       for place in Where.all {
-        expect seen_at(place.path) == (own.get((active, place)) else defaults.get(place))
-        expect default_for(place.path) == defaults.get(place)
+        expect version_at(place.path) == (own.get((active, place)) else defaults.get(place))
+        expect version_at("{store_folder}/defaults{place.path}") == defaults.get(place)
+      }
+    }
+
+    // Every client is visited, so that an edit can't hide with one that the steps left alone.
+    for who in Who.all {
+      _ = succeed("switch {who.client}")
+      for place in Where.all {
+        expect version_at(place.path) == (own.get((who, place)) else defaults.get(place))
       }
     }
 

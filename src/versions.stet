@@ -15,6 +15,9 @@ pub data Version { bytes: List<u8>, mode: Mode }
 pub data Fingerprint { digest: Text, mode: Mode }
 
 pub fn Version.fingerprint(self) -> Fingerprint {
+  // Two versions share a fingerprint only if they have the same mode and the same SHA-256.
+  claim result.mode == @mode and result.digest == codec.hex(sha256.sha256(@bytes))
+
   Fingerprint { digest: codec.hex(sha256.sha256(@bytes)), mode: @mode }
 }
 
