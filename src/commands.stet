@@ -172,8 +172,31 @@ pub fn review() {
   }
 }
 
+// Whether the store lists that number for this path, and its file was found to have this version.
+spec fn is_held_edit(number: Int, path: Managed, version: Version) -> Bool {
+  any store.open returned profiles {
+    profiles.state.held.any(held => held.number == number and held.path == path)
+      and any versions.read(file) returned some(found) {
+        file == profiles.held_file(number) and found.version == version
+      }
+  }
+}
+
 pub fn assign(number: Int, client: Client) {
-  claim before Store.forget_held(_, _) { layers.put returned _ }
+  // Apart from what the repair files, only that edit is filed, and only with the client named.
+  claim before layers.put(_, owner, path, _, version) {
+    not repair_links returned _ or (owner == client and is_held_edit(number, path, version))
+  }
+
+  // Only that edit is forgotten, and not until it has been filed.
+  claim before Store.forget_held(_, forgotten) {
+    forgotten == number
+      and last layers.put(_, owner, path, _, version) returned _
+      and owner == client
+      and is_held_edit(number, path, version)
+  }
+
+  claim if succeeds { Store.forget_held returned _ }
 
   var profiles = store.open()
   check_known(profiles, client)
@@ -187,6 +210,8 @@ pub fn assign(number: Int, client: Client) {
 }
 
 pub fn discard(number: Int) {
+  claim before Store.forget_held(_, forgotten) { forgotten == number }
+
   var profiles = store.open()
   path = held_path(profiles, number)
   profiles.forget_held(number)

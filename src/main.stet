@@ -3,6 +3,7 @@ import io
 import settings
 import system
 import ./commands
+import ./layers
 import ./names { Client }
 import ./repair
 import ./status
@@ -17,6 +18,10 @@ claim before store.Store.flip(profiles, client) { profiles.state.switching_to ==
 
 // Only the commands that are asked to save a default do so.
 claim never uses store.Store.save_default except [commands.add, commands.set_default]
+
+// Nothing else gives a client a version of its own, or forgets a held edit.
+claim never uses layers.put except [repair.rescue, commands.add, commands.assign]
+claim never uses store.Store.forget_held except [commands.assign, commands.discard]
 
 // Switches all of your settings files from one client to another at once.
 type Command =

@@ -227,6 +227,25 @@ test "a held edit is listed, and goes to the client that it's assigned to" with 
   })
 }
 
+test "assigning one of several held edits files just that one" with scenarios {
+  with_settings(() => {
+    _ = succeed("new initech")
+    for path in [mail, billing] {  // The same text, so only their paths tell these two apart.
+      save_by_rename(path, "globex mail\nglobex code")
+      expect succeed("repair").starts_with("held")
+    }
+
+    hold_edit("signature")
+    save_in_place("{store_folder}/held/2", "reviewed")
+    expect succeed("assign 2 initech") == "filed an edit of {billing} with initech\n"
+    expect ["acme", "globex", "initech"].map(
+      client => (version_for(client, mail), version_for(client, billing))
+    ) == [("acme mail", "acme code"), ("globex mail", "globex code"), (none, "reviewed")]
+    expect (held(1), held(2), held(3))
+      == ("globex mail\nglobex code", none, "globex mail\nsignature")
+  })
+}
+
 test "an edit that's saved twice is held once, and reported both times" with scenarios {
   with_settings(() => {
     for _ in 0..2 { hold_edit("signature") }

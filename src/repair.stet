@@ -54,8 +54,22 @@ pub fn is_intact(profiles: Store, path: Managed) -> Bool {
 fn repair_link(edit profiles: Store, path: Managed) {
   claim profiles.state.switching_to == old profiles.state.switching_to
 
-  // A stray is only replaced once it's in a profile, or held.
-  claim before exchange.replace(_, _, side, _, _) { side is not :outside or last rescue returned _ }
+  // What's rescued is the file that was just found at this path.
+  claim before rescue(_, rescued_path, stray) {
+    rescued_path == path
+      and last versions.look(place) returned :file(found)
+      and place == on_disk(path)
+      and stray == found
+  }
+
+  // A stray is only replaced once that very version is in a profile, or held.
+  claim before exchange.replace(_, replaced_path, side, seen, replacement) {
+    side is not :outside
+      or (replaced_path == path
+        and replacement is :link
+        and last rescue(stray: stray) returned _
+        and seen == stray.version)
+  }
 
   match versions.look(on_disk(path)) {
     :link(target) if target == profiles.link_target(path) => {}
@@ -76,15 +90,39 @@ fn repair_link(edit profiles: Store, path: Managed) {
 }
 
 fn rescue(edit profiles: Store, path: Managed, stray: File) {
-  // A stray goes to the active client alone, and only if it's judged to be theirs.
-  claim before layers.put(_, client, _, _, _) {
-    last store.Store.active_turn returned some((active, _))
+  // Only this edit is filed, for this path, with the active client, if it's judged to be theirs.
+  claim before layers.put(_, client, filed_path, _, version) {
+    (filed_path, version) == (path, stray.version)
+      and last store.Store.active_turn returned some((active, _))
       and client == active
       and last attribution.judge returned verdict
       and verdict is not :hold(_)
   }
 
-  claim if succeeds { layers.put returned _ or store.Store.hold returned _ }
+  // It's judged on the facts about this stray, this path and the active client.
+  claim before attribution.judge(evidence) {
+    evidence.stray == stray
+      and last store.Store.active_turn returned some((active, turn))
+      and evidence.turn == turn
+      and any layers.own(_, owner, read_path) returned own {
+        (owner, read_path, own) == (active, path, evidence.own)
+      }
+      and any resembles_another_client(_, owner, read_path, compared, own) returned resembles {
+        (owner, read_path, compared, own) == (active, path, stray, evidence.own)
+          and resembles == evidence.resembles_another
+      }
+  }
+
+  // Unless it's filed, this edit is held, for this path.
+  claim if succeeds {
+    layers.put returned _ or any store.Store.hold(_, held_path, version, _) returned _ {
+      (held_path, version) == (path, stray.version)
+    }
+  }
+
+  claim after attribution.judge(_) returned :file {
+    if succeeds { layers.put returned _ }
+  }
 
   (client, turn) = profiles.active_turn() else return profiles.hold(path, stray.version, :no_client)
 
