@@ -130,6 +130,19 @@ pub fn own(profiles: Store, client: Client, path: Managed) -> File? {
 
 // Gives the client `version` in place of `seen`, which is kept as its previous version.
 pub fn put(edit profiles: Store, client: Client, path: Managed, seen: Version?, version: Version) {
+  claim if succeeds { write returned _ }
+  claim before write(_, owner, written_path, replaced, written) {
+    (owner, written_path, replaced, written) == (client, path, seen, version)
+  }
+
+  claim before write {
+    seen is none
+      or seen == version
+      or any Store.save_previous(_, owner, kept_path, kept) returned _ {
+        (owner, kept_path) == (client, path) and seen == kept
+      }
+  }
+
   if seen is some(replaced) and replaced != version {
     profiles.save_previous(client, path, replaced)
   }
@@ -138,6 +151,21 @@ pub fn put(edit profiles: Store, client: Client, path: Managed, seen: Version?, 
 }
 
 fn write(edit profiles: Store, client: Client, path: Managed, seen: Version?, version: Version) {
+  // Unless the client has this version already, it's swapped in or given a name that was free.
+  claim if succeeds and seen is not none and seen != version {
+    any exchange.replace(_, replaced_path, side, replaced, replacement) returned _ {
+      (replaced_path, replaced) == (path, seen)
+        and side == :profile(client)
+        and replacement == :file(version)
+    }
+  }
+
+  claim if succeeds and seen is none {
+    last Store.draft(_, version) returned draft
+      and last io.rename_new(draft, to) returned _
+      and to == profiles.profile_file(client, path)
+  }
+
   file = profiles.profile_file(client, path)
   if seen is none {
     io.make_folders(profiles.folder_above(client, path))

@@ -113,8 +113,28 @@ pub fn Store.folder_above(self, client: Client, path: Managed) -> Path {
   @inside(names.folder_of("{profile_folder(client)}{path}"))
 }
 
+spec fn is_found(file: Path, version: Version) -> Bool {
+  any versions.read(read_file) returned some(found) {
+    read_file == file and found.version == version
+  }
+}
+
+spec fn is_saved(relative: Str, version: Version) -> Bool {
+  any Store.save(_, name, saved) returned _ { name == relative and saved == version }
+}
+
 // Keeps an edit for review. Holding it again, as a run does after a kill, only repeats the message.
 pub fn Store.hold(edit self, path: Managed, version: Version, doubt: Doubt) {
+  // It's listed for this path, under a number whose file was found to have it or has been given it.
+  claim if succeeds {
+    any held in @state.held {
+      held.path == path
+        and (is_found(@held_file(held.number), version) or is_saved("held/{held.number}", version))
+    }
+  }
+
+  claim every held in old @state.held { @state.held.has(held) }
+
   number = @find_held(path, version) else @add_held(path, version, doubt)
   say("held an edit of {path} for review as number {number}: {doubt.explanation}")
 }
@@ -142,6 +162,14 @@ fn Store.add_held(edit self, path: Managed, version: Version, doubt: Doubt) -> I
 
 // Also removes any file that an earlier call left behind when it was killed.
 pub fn Store.forget_held(edit self, number: Int) {
+  // Every other edit stays listed, and only the files of numbers that aren't listed are removed.
+  claim every held in old @state.held { held.number == number or @state.held.has(held) }
+  claim before io.remove(removed, _) {
+    last Store.held_file(_, stored) returned file
+      and removed == file
+      and (stored == number or not (old @state.held).any(held => held.number == stored))
+  }
+
   @change_state(state => state.held.retain(held => held.number != number))
   for name in io.list_names("{@root}/held") {
     stored = name.to_int() else continue
