@@ -66,6 +66,28 @@ pub fn replace(
   seen: Version?,
   replacement: Replacement,
 ) {
+  // Only what the caller saw, or the replacement itself, may be thrown away.
+  claim before displace(_, exchange, placed) {
+    (exchange.path, exchange.side, placed) == (path, side, replacement)
+      and every disposable in exchange.disposable {
+        seen?.fingerprint() == disposable
+          or (replacement is :file(version) and version.fingerprint() == disposable)
+      }
+  }
+
+  // The last exchange is finished, and this one is on record, before anything moves.
+  claim before json.encode<Exchange> { finish returned _ }
+  claim before displace { finish.calls.size == 1 }
+  claim before displace(_, exchange, _) {
+    last io.save(file, record) returned _
+      and file == record_file(old profiles)
+      and record == json.encode(exchange).bytes
+  }
+
+  claim after displace returned _ {
+    if succeeds { finish returned _ }
+  }
+
   finish(edit profiles)
   var exchange = Exchange { path, side }
   if seen is some(version) { exchange.disposable.push(version.fingerprint()) }
@@ -80,6 +102,20 @@ pub fn replace(
 }
 
 fn displace(profiles: Store, exchange: Exchange, replacement: Replacement) {
+  // Nothing is renamed over the target or removed, so whatever was there ends up in the slot.
+  claim never uses files except [
+    file_details.make_symlink,
+    versions.write_draft,
+    io.rename_new,
+    io.swap,
+  ]
+
+  claim before versions.write_draft(draft, _) { draft == exchange.draft(profiles) }
+  claim before io.rename_new(_, to, _) { to == exchange.slot(profiles) }
+  claim before io.swap(from, to, _) {
+    from == exchange.slot(profiles) and to == exchange.target(profiles)
+  }
+
   target = exchange.target(profiles)
   slot = exchange.slot(profiles)
   match replacement {
@@ -99,6 +135,13 @@ pub fn is_unfinished(profiles: Store) -> Bool { io.exists(record_file(profiles))
 
 // Empties the slot, whichever stage the last exchange reached.
 pub fn finish(edit profiles: Store) {
+  // Nothing is removed, not even the record, until the slot is known to be empty or rescued.
+  claim before io.remove(_, _) {
+    last json.decode_saved<Exchange> returned exchange
+      and (io.exists(exchange.slot(old profiles)) returned false
+        or rescue(_, exchange, exchange.slot(old profiles)) returned _)
+  }
+
   record = record_file(profiles)
   saved = io.read(record) catch io.Error { reason: :missing, .. } { return }
   exchange = json.decode_saved<Exchange>(saved) catch e { fail problem("{record} is damaged: {e}") }
@@ -117,6 +160,22 @@ pub fn finish(edit profiles: Store) {
 
 // Returns only if what's in the slot can be removed without loss.
 fn rescue(edit profiles: Store, exchange: Exchange, slot: Path) {
+  // A writer may finish at any moment, so the slot is only read once it's known to be closed.
+  claim before versions.look(_) { check_closed(slot) returned _ }
+
+  // A file there was disposable, or has been held as it was found.
+  claim if succeeds {
+    any versions.look(place) returned found {
+      place == slot and match found {
+        :file(file) => exchange.disposable.has(file.version.fingerprint())
+          or Store.hold(_, exchange.path, file.version, _) returned _
+        :link(target) => target == (old profiles).link_target(exchange.path)
+        :missing => true
+        :other => false
+      }
+    }
+  }
+
   check_closed(slot)
   match versions.look(slot) {
     :file(file) => if not exchange.disposable.has(file.version.fingerprint()) {

@@ -53,6 +53,33 @@ test "a file stays if it's open for writing, or the disk can't swap" {
   expect io.list_names("/home/ann") == [".local", ".mailrc"]
 }
 
+// Leaves things as a run does that's killed just after it has swapped a stray for the link.
+fn leave_in_slot(profiles: Store, text: Str) -> Path {
+  exchange = Exchange { path: mail, side: :outside, disposable: [version_of(text).fingerprint()] }
+  io.save(record_file(profiles), json.encode(exchange))
+  io.save_private(exchange.slot(profiles), text)
+  exchange.slot(profiles)
+}
+
+test "a file that was opened just before the swap stays in the slot until it's closed" {
+  var profiles = store.open()
+  writer = io.open_to_write(leave_in_slot(profiles, "seen"))
+  expect finish(edit profiles) fails io.Error { reason: :busy, .. }
+  writer.add(", and more")
+  _ = take writer
+  finish(edit profiles)
+  expect held_texts(profiles) == ["seen, and more"]
+}
+
+test "someone else's link or folder is never removed from the slot" {
+  var profiles = store.open()
+  slot = leave_in_slot(profiles, "seen")
+  io.remove(slot)
+  if each(true, false) { io.make_folders(slot) } else { file_details.make_symlink("/etc/rc", slot) }
+  expect finish(edit profiles) fails messages.Problem { .. }
+  expect io.exists(slot) and is_unfinished(profiles)
+}
+
 test "a power cut at any stage doesn't lose a version that wasn't seen" {
   cut_after = each(0..60)
   _ = store.open()
