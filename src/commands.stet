@@ -20,6 +20,10 @@ pub fn new_client(client: Client) {
 }
 
 pub fn switch(client: Client) {
+  // It flips once at most, to this client, whose defaults have been brought up to date.
+  claim Store.flip.calls.size <= 1
+  claim before Store.flip(_, chosen) { chosen == client and layers.refresh(_, client) returned _ }
+
   var profiles = store.open()
   check_known(profiles, client)
   if store.active_client() != client {
@@ -34,7 +38,9 @@ pub fn switch(client: Client) {
 
 // Repairs take time, in which an editor may replace another link.
 fn prepare_flip(edit profiles: Store, client: Client) {
-  claim if succeeds { last are_links_intact returned true }
+  claim if succeeds {
+    last are_links_intact returned true and layers.refresh(_, client) returned _
+  }
 
   for _ in 0..repair_rounds {
     repair_links(edit profiles)

@@ -12,6 +12,7 @@ import ./messages { Problem, describe, warn }
 
 // The client only changes when every link has just been seen in place.
 claim before store.Store.flip(_, _) { last repair.are_links_intact returned true }
+claim never uses store.Store.flip except [commands.switch]
 
 // A switch is marked as unfinished before it flips, in case it's killed just after.
 claim before store.Store.flip(profiles, client) { profiles.state.switching_to == client }

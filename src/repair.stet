@@ -44,10 +44,20 @@ pub fn repair_links(edit profiles: Store) {
 }
 
 pub fn are_links_intact(profiles: Store) -> Bool {
+  claim if succeeds and result {
+    every path in profiles.state.managed { is_intact(_, path) returned true }
+  }
+
   profiles.state.managed.all(path => is_intact(profiles, path))
 }
 
 pub fn is_intact(profiles: Store, path: Managed) -> Bool {
+  claim if succeeds {
+    last versions.look(place) returned found
+      and place == on_disk(path)
+      and result == (found is :link(target) and target == profiles.link_target(path))
+  }
+
   versions.look(on_disk(path)) == :link(profiles.link_target(path))
 }
 

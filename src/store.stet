@@ -83,7 +83,11 @@ pub fn Store.inherited_file(self, client: Client) -> Path {
 pub fn Store.held_file(self, number: Int) -> Path { "{@root}/held/{number}" }
 
 // What the link at a managed path holds. It's the same for every client.
-pub fn Store.link_target(self, path: Managed) -> Text { "{@real_root}/current{path}" }
+pub fn Store.link_target(self, path: Managed) -> Text {
+  claim result.bytes == @real_root.bytes + "/current" + path.bytes
+
+  "{@real_root}/current{path}"
+}
 
 pub fn Store.draft_file(self) -> Path { "{@root}/draft" }
 
@@ -220,6 +224,25 @@ pub fn Store.active_turn(self) -> (Client, Turn)? {
 
 // Makes `client` the active one, by a single rename.
 pub fn Store.flip(self, client: Client) {
+  // The old link stays until one to this client's profile is renamed over it.
+  claim before io.Folder.open_to_edit(opened) { opened == @root }
+  claim before io.Folder.remove(_, name, _) { name == "next" }
+  claim before file_details.make_symlink_below(_, name, target) {
+    name == "next" and target.bytes == "clients/" + client.bytes + "/files"
+  }
+
+  claim before io.Folder.rename(_, from, to, _, _) {
+    from == "next" and to == "current" and file_details.make_symlink_below returned _
+  }
+
+  claim if succeeds { io.Folder.rename returned _ }
+  claim never uses files except [
+    io.Folder.open_to_edit,
+    io.Folder.remove,
+    file_details.make_symlink_below,
+    io.Folder.rename,
+  ]
+
   folder = io.Folder.open_to_edit(@root)
   folder.remove("next", durable: false)
   file_details.make_symlink_below(folder, "next", profile_folder(client))
