@@ -64,7 +64,9 @@ fn repair_and_refresh(edit profiles: Store) {
 }
 
 pub fn add(arguments: [Text], is_shared: Bool) {
-  claim if not is_shared { Store.save_default never called }
+  claim if not is_shared {
+    Store.save_default never called and layers.mark_inherited never called
+  }
 
   var profiles = store.open()
   client = required_client()

@@ -19,6 +19,10 @@ data Inherited {
 
 Inherited is Json { is_saved = true }
 
+spec fn Inherited.was_given(self, path: Managed, fingerprint: Fingerprint) -> Bool {
+  @given.get(path) is some(copies) and copies.has(fingerprint)
+}
+
 pub type Layer = own | current_default | outdated_default
 
 // `present` and `default` are none where there's no file.
@@ -37,6 +41,25 @@ fn layer_of(present: Fingerprint?, given: [Fingerprint], default: Fingerprint?) 
 pub data Standing { path: Managed, layer: Layer, present: Version?, default: Version? }
 
 fn standing_of(profiles: Store, client: Client, path: Managed, inherited: Inherited) -> Standing {
+  claim if succeeds {
+    result.path == path
+      and last own(_, client, path) returned found
+      and result.present == found?.version
+      and last versions.read(file) returned shared
+      and file == profiles.default_file(path)
+      and result.default == shared?.version
+  }
+
+  claim if succeeds {
+    (result.layer is :own)
+      == (result.present is some(version) and not inherited.was_given(path, version.fingerprint()))
+  }
+
+  claim if succeeds and result.layer is not :own {
+    (result.layer is :current_default)
+      == (result.present?.fingerprint() == result.default?.fingerprint())
+  }
+
   present = own(profiles, client, path)?.version
   default = versions.read(profiles.default_file(path))?.version
   given = inherited.given.get(path) else []
@@ -49,8 +72,60 @@ pub fn each_standing<E>(profiles: Store, client: Client, visit: fn(Standing) fai
   for path in profiles.state.managed { visit(standing_of(profiles, client, path, inherited)) }
 }
 
+// Whether the client was found to have `present` at this path, and not as a version of its own.
+spec fn is_due(client: Client, path: Managed, present: Version?, default: Version?) -> Bool {
+  any standing_of(_, owner, _, _) returned standing {
+    owner == client and standing == Standing { path, layer: :outdated_default, present, default }
+  }
+}
+
+// Whether this is the fingerprint of the path's default, or of a copy that already followed it.
+spec fn is_copy(path: Managed, fingerprint: Fingerprint) -> Bool {
+  any standing_of returned standing {
+    standing.path == path
+      and standing.layer is not :own
+      and (standing.default?.fingerprint() == fingerprint
+        or standing.present?.fingerprint() == fingerprint)
+  }
+}
+
+spec fn adds_only_copies(was: Inherited, now: Inherited) -> Bool {
+  every path: Managed {
+    every fingerprint: Fingerprint {
+      if now.was_given(path, fingerprint) {
+        was.was_given(path, fingerprint) or is_copy(path, fingerprint)
+      }
+    }
+  }
+}
+
 // Brings the client's copies of the defaults up to date.
 pub fn refresh(edit profiles: Store, client: Client) {
+  // It goes by this client's record, and never replaces or removes a version that's the client's
+  // own.
+  claim before standing_of(_, _, _, record) {
+    last read_inherited(_, client) returned saved and identical(record, saved)
+  }
+
+  claim before write(_, owner, path, seen, version) {
+    owner == client and is_due(client, path, seen, version)
+  }
+
+  claim before exchange.replace(_, path, side, seen, replacement) {
+    side == :profile(client)
+      and is_due(
+        client,
+        path,
+        seen,
+        if replacement is :file(version) { some(version) } else { none },
+      )
+  }
+
+  // Nor does it record one as a copy, which a later refresh would replace.
+  claim before save_inherited(_, owner, record) {
+    owner == client and last read_inherited returned saved and adds_only_copies(saved, record)
+  }
+
   saved = read_inherited(profiles, client)
 
   // What an interrupted refresh did can be seen, but may not be on the disk yet.
@@ -58,6 +133,9 @@ pub fn refresh(edit profiles: Store, client: Client) {
 
   var inherited = copy saved, outdated = List<Standing>()
   for path in profiles.state.managed {
+    invariant every due in outdated { is_due(client, due.path, due.present, due.default) }
+    invariant adds_only_copies(saved, inherited)
+
     standing = standing_of(profiles, client, path, saved)
     match standing.layer {
       :own => inherited.set(path, [])
@@ -78,6 +156,8 @@ pub fn refresh(edit profiles: Store, client: Client) {
 
   for path in lacking_folder { io.make_folders(profiles.folder_above(client, path)) }
   for standing in outdated {
+    invariant adds_only_copies(saved, inherited)
+
     if standing.default is some(version) {
       write(edit profiles, client, standing.path, standing.present, version)
     } else {
@@ -110,6 +190,14 @@ pub fn mark_inherited(profiles: Store, client: Client, copies: Map<Managed, Vers
 }
 
 fn Inherited.set(edit self, path: Managed, copies: [Version?]) {
+  claim every other: Managed {
+    other == path or @given.get(other) == (old @given).get(other)
+  }
+
+  claim every fingerprint: Fingerprint {
+    @was_given(path, fingerprint) == copies.any(version => version?.fingerprint() == fingerprint)
+  }
+
   given = copies.filter_map(version => version?.fingerprint())
   if given.is_empty() { _ = @given.swap_remove(path) } else { @given[path] = given }
 }

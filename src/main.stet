@@ -20,6 +20,9 @@ claim before store.Store.flip(profiles, client) { profiles.state.switching_to ==
 // Only the commands that are asked to save a default do so.
 claim never uses store.Store.save_default except [commands.add, commands.set_default]
 
+// Only `inherit` and `add --shared` can make a client's own version count as a copy of a default.
+claim never uses layers.mark_inherited except [commands.inherit, commands.add]
+
 // Nothing else gives a client a version of its own, or forgets a held edit.
 claim never uses layers.put except [repair.rescue, commands.add, commands.assign]
 claim never uses store.Store.forget_held except [commands.assign, commands.discard]
