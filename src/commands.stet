@@ -94,10 +94,7 @@ pub fn add(arguments: [Text], is_shared: Bool) {
 }
 
 fn read_addition(profiles: Store, path: Managed) -> Version {
-  if io.is_within(on_disk(names.folder_of(path)), profiles.root) {
-    fail problem("{path} is inside oneclient's own folder")
-  }
-
+  profiles.check_outside(path)
   if exchange.is_scratch_name(names.file_name_of(path)) {
     fail problem("{path} is oneclient's own")
   }
@@ -142,7 +139,7 @@ pub fn release(argument: Str) {
   var profiles = store.open()
   path = find_managed(profiles, argument)
   exchange.finish(edit profiles)
-  if is_intact(profiles, path) {
+  if is_intact(profiles, path) and not profiles.contains(path) {
     shown = if store.active_client() is some(client) {
       layers.own(profiles, client, path)
     } else {

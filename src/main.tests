@@ -349,6 +349,26 @@ test "a client can follow the default again" with scenarios {
   })
 }
 
+test "a path whose folder has become a link into the store is left alone" with scenarios {
+  with_clients(() => {
+    folder = "/home/ann/.config/billing"
+    write_file(billing, "personal")
+    _ = succeed("add --shared {billing}")
+    save_in_place(billing, "acme code")
+    delete(billing)
+    delete(folder)
+    inner = each("defaults{folder}", "current{folder}", "defaults/home")
+    make_link(folder, "{store_folder}/{inner}")
+
+    message = refusal(each("repair", "switch globex"))
+    expect message.starts_with("{billing} is inside oneclient's own folder\n")
+    expect succeed("status").ends_with("blocked  {billing}\n")
+    for command in ["release {billing}", "switch globex"] { _ = succeed(command) }
+    expect (default_for(billing), version_for("acme", billing)) == ("personal", "acme code")
+    expect not exists("{store_folder}/defaults/home/code")
+  })
+}
+
 test "a client that lacks a file can create it through the link" with scenarios {
   with_clients(() => {
     write_file(billing, "acme code")

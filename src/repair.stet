@@ -86,12 +86,14 @@ fn repair_link(edit profiles: Store, path: Managed) {
     :link(_) | :other =>
       fail problem("{path} isn't our link or a file: move it away, or release it")
     :missing => {
+      profiles.check_outside(path)
       io.make_folders(on_disk(names.folder_of(path)))
       file_details.make_symlink(on_disk(profiles.link_target(path)), on_disk(path))
       io.sync_parent(on_disk(path))
       say("restored the link at {path}")
     }
     :file(stray) => {
+      profiles.check_outside(path)
       exchange.check_closed(on_disk(path))
       rescue(edit profiles, path, stray)
       exchange.replace(edit profiles, path, :outside, stray.version, :link)

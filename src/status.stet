@@ -33,6 +33,7 @@ pub fn print() {
 
 fn describe(profiles: Store, standing: Standing) -> Text {
   match versions.look(on_disk(standing.path)) {
+    :file(_) | :missing if profiles.contains(standing.path) => "blocked"
     :file(_) => "stray"
     :missing => "unlinked"
     :link(target) if target == profiles.link_target(standing.path) => match standing.layer {

@@ -13,7 +13,7 @@ import json { Json }
 import settings
 import system
 import ./attribution { Doubt, Turn }
-import ./names { Client, Managed }
+import ./names { Client, Managed, on_disk }
 import ./messages { problem, say }
 import ./versions { Version }
 
@@ -81,6 +81,16 @@ pub fn Store.inherited_file(self, client: Client) -> Path {
 }
 
 pub fn Store.held_file(self, number: Int) -> Path { "{@root}/held/{number}" }
+
+// A managed path's folder can become a link into the store at any time. Repairing the path would
+// then replace a default, or a client's only version, with a link.
+pub fn Store.contains(self, path: Managed) -> Bool {
+  io.is_within(on_disk(names.folder_of(path)), @root)
+}
+
+pub fn Store.check_outside(self, path: Managed) {
+  if @contains(path) { fail problem("{path} is inside oneclient's own folder") }
+}
 
 // What the link at a managed path holds. It's the same for every client.
 pub fn Store.link_target(self, path: Managed) -> Text {
