@@ -135,6 +135,8 @@ pub fn is_unfinished(profiles: Store) -> Bool { io.exists(record_file(profiles))
 
 // Empties the slot, whichever stage the last exchange reached.
 pub fn finish(edit profiles: Store) {
+  claim profiles.state.switching_to == old profiles.state.switching_to
+
   // Nothing is removed, not even the record, until the slot is known to be empty or rescued.
   claim before io.remove(_, _) {
     last json.decode_saved<Exchange> returned exchange

@@ -148,6 +148,7 @@ pub fn Store.hold(edit self, path: Managed, version: Version, doubt: Doubt) {
   }
 
   claim every held in old @state.held { @state.held.has(held) }
+  claim @state.switching_to == old @state.switching_to
 
   number = @find_held(path, version) else @add_held(path, version, doubt)
   say("held an edit of {path} for review as number {number}: {doubt.explanation}")
