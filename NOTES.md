@@ -30,7 +30,9 @@
 - A stray looks like another client's version if, of the lines that tell the two clients' versions
   apart, it has some of the other's and none of the active client's. Indentation doesn't count.
 - Deleting a link isn't an edit. The link comes back, and so do any missing folders above it.
-- A path whose folder has become a link into the store is `blocked`, and is never repaired.
+- A path whose folder has become a link into the store is `blocked`, and is never repaired. If a
+  command was killed while replacing that path, no path is repaired or released until the link is
+  moved away.
 - A stray that some program still has open for writing stops the switch, and so does a program that
   replaces a link again in each of five rounds of repairs.
 - If a path can't be repaired after the flip, the client has changed, and the command says so and

@@ -173,7 +173,7 @@ pub fn review() {
   for held in profiles.state.held {
     say("{held.number}: {held.path}")
     say("  held because {held.doubt.explanation}")
-    say("  kept in {profiles.held_file(held.number)}")
+    say("  kept in {profiles.held_file(held.number).path}")
   }
 }
 
@@ -182,7 +182,7 @@ spec fn is_held_edit(number: Int, path: Managed, version: Version) -> Bool {
   any store.open returned profiles {
     profiles.state.held.any(held => held.number == number and held.path == path)
       and any versions.read(file) returned some(found) {
-        file == profiles.held_file(number) and found.version == version
+        file == profiles.held_file(number).path and found.version == version
       }
   }
 }
@@ -206,7 +206,7 @@ pub fn assign(number: Int, client: Client) {
   var profiles = store.open()
   check_known(profiles, client)
   path = held_path(profiles, number)
-  file = profiles.held_file(number)
+  file = profiles.held_file(number).path
   held = versions.read(file) else fail io.error(file, :missing)
   repair_links(edit profiles)
   layers.put(edit profiles, client, path, layers.own(profiles, client, path)?.version, held.version)

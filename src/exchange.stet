@@ -4,13 +4,13 @@
 // saved in between. Instead the replacement is made in a slot, and the two names are swapped in one
 // step. The slot then has whatever was really there, and if that's news, it's held for review.
 // exchange.json says where the slot is, so that the next run can do that after a kill.
-import file_details
 import io
 import json { Json }
 import ./messages { problem }
 import ./names { Client, Managed, on_disk }
 import ./store { Store }
 import ./versions { Fingerprint, Version }
+import ./writes { Writable }
 
 const slot_name = ".oneclient-slot"
 const draft_name = ".oneclient-draft"
@@ -32,28 +32,37 @@ Exchange is Json {
   removed = ["known"]
 }
 
-fn record_file(profiles: Store) -> Path { "{profiles.root}/exchange.json" }
+fn record_file(profiles: Store) -> Writable { writes.in_store(profiles, "exchange.json") }
 
-fn Exchange.target(self, profiles: Store) -> Path {
-  match @side {
-    :outside => on_disk(@path)
-    :profile(client) => profiles.profile_file(client, @path)
-  }
+data Files {
+  target: Writable,
+  // A replacement gets its mode here, since an unfinished one in the slot would look like an edit.
+  draft: Writable,
+  slot: Writable,  // This has to be on the same file system as the target.
 }
 
-// A replacement gets its mode here, since an unfinished one in the slot would look like an edit.
-fn Exchange.draft(self, profiles: Store) -> Path {
-  match @side {
-    :outside => on_disk(names.join(names.folder_of(@path), draft_name))
-    :profile(_) => profiles.draft_file()
+fn Exchange.files(self, profiles: Store) -> Files {
+  claim if succeeds {
+    result.target.path == match @side {
+      :outside => on_disk(@path)
+      :profile(client) => profiles.profile_file(client, @path).path
+    }
   }
-}
 
-// The slot has to be on the same file system as the target.
-fn Exchange.slot(self, profiles: Store) -> Path {
   match @side {
-    :outside => on_disk(names.join(names.folder_of(@path), slot_name))
-    :profile(_) => "{profiles.root}/slot"
+    :outside => {
+      outside = writes.outside(profiles, @path)
+      Files {
+        target: outside.itself(),
+        draft: outside.beside(draft_name),
+        slot: outside.beside(slot_name),
+      }
+    }
+    :profile(client) => Files {
+      target: profiles.profile_file(client, @path),
+      draft: profiles.draft_file(),
+      slot: writes.in_store(profiles, "slot"),
+    }
   }
 }
 
@@ -80,7 +89,7 @@ pub fn replace(
   claim before displace { finish.calls.size == 1 }
   claim before displace(_, exchange, _) {
     last io.save(file, record) returned _
-      and file == record_file(old profiles)
+      and file == record_file(old profiles).path
       and record == json.encode(exchange).bytes
   }
 
@@ -92,7 +101,7 @@ pub fn replace(
   var exchange = Exchange { path, side }
   if seen is some(version) { exchange.disposable.push(version.fingerprint()) }
   if replacement is :file(version) { exchange.disposable.push(version.fingerprint()) }
-  io.save(record_file(profiles), json.encode(exchange))
+  writes.save(record_file(profiles), json.encode(exchange))
   displace(profiles, exchange, replacement) catch e {
     finish(edit profiles)
     fail e
@@ -104,34 +113,39 @@ pub fn replace(
 fn displace(profiles: Store, exchange: Exchange, replacement: Replacement) {
   // Nothing is renamed over the target or removed, so whatever was there ends up in the slot.
   claim never uses files except [
-    file_details.make_symlink,
-    versions.write_draft,
-    io.rename_new,
-    io.swap,
+    files.read,
+    writes.make_link,
+    writes.save_draft,
+    writes.rename_new,
+    writes.swap_names,
   ]
 
-  claim before versions.write_draft(draft, _) { draft == exchange.draft(profiles) }
-  claim before io.rename_new(_, to, _) { to == exchange.slot(profiles) }
-  claim before io.swap(from, to, _) {
-    from == exchange.slot(profiles) and to == exchange.target(profiles)
+  claim before writes.save_draft(draft, _) {
+    last Exchange.files(exchange, _) returned used and draft == used.draft
   }
 
-  target = exchange.target(profiles)
-  slot = exchange.slot(profiles)
+  claim before writes.rename_new(_, to) {
+    last Exchange.files(exchange, _) returned used and to == used.slot
+  }
+
+  claim before writes.swap_names(one, other) {
+    last Exchange.files(exchange, _) returned used and one == used.slot and other == used.target
+  }
+
+  Files { target, draft, slot } = exchange.files(profiles)
   match replacement {
-    :link => file_details.make_symlink(on_disk(profiles.link_target(exchange.path)), slot)
+    :link => writes.make_link(profiles, exchange.path, slot)
     :file(version) => {
-      draft = exchange.draft(profiles)
-      versions.write_draft(draft, version)
-      io.rename_new(draft, slot)
+      writes.save_draft(draft, version)
+      writes.rename_new(draft, slot)
     }
-    :nothing => return io.rename_new(target, slot)
+    :nothing => return writes.rename_new(target, slot)
   }
 
-  if not io.swap(slot, target) { fail io.error(target, :unsupported) }
+  writes.swap_names(slot, target)
 }
 
-pub fn is_unfinished(profiles: Store) -> Bool { io.exists(record_file(profiles)) }
+pub fn is_unfinished(profiles: Store) -> Bool { io.exists(record_file(profiles).path) }
 
 // Empties the slot, whichever stage the last exchange reached.
 pub fn finish(edit profiles: Store) {
@@ -140,24 +154,26 @@ pub fn finish(edit profiles: Store) {
   // Nothing is removed, not even the record, until the slot is known to be empty or rescued.
   claim before io.remove(_, _) {
     last json.decode_saved<Exchange> returned exchange
-      and (io.exists(exchange.slot(old profiles)) returned false
-        or rescue(_, exchange, exchange.slot(old profiles)) returned _)
+      and last Exchange.files(exchange, _) returned used
+      and (io.exists(used.slot.path) returned false
+        or rescue(_, exchange, used.slot.path) returned _)
   }
 
   record = record_file(profiles)
-  saved = io.read(record) catch io.Error { reason: :missing, .. } { return }
-  exchange = json.decode_saved<Exchange>(saved) catch e { fail problem("{record} is damaged: {e}") }
-
-  slot = exchange.slot(profiles)
-  if io.exists(slot) {
-    io.sync_parent(exchange.target(profiles))  // The swap must be on the disk before the removal.
-    rescue(edit profiles, exchange, slot)
-    io.remove(slot)
+  saved = io.read(record.path) catch io.Error { reason: :missing, .. } { return }
+  exchange = json.decode_saved<Exchange>(saved) catch e {
+    fail problem("{record.path} is damaged: {e}")
   }
 
-  draft = exchange.draft(profiles)
-  if io.exists(draft) { io.remove(draft) }
-  io.remove(record)
+  Files { target, draft, slot } = exchange.files(profiles)
+  if io.exists(slot.path) {
+    io.sync_parent(target.path)  // The swap must be on the disk before the removal.
+    rescue(edit profiles, exchange, slot.path)
+    writes.remove(slot)
+  }
+
+  if io.exists(draft.path) { writes.remove(draft) }
+  writes.remove(record)
 }
 
 // Returns only if what's in the slot can be removed without loss.

@@ -1,3 +1,4 @@
+import file_details
 import system { FakeDisk, FakeEnv }
 
 fn ann() -> FakeEnv {
@@ -13,7 +14,7 @@ const mail: Managed = "/home/ann/.mailrc"
 fn version_of(text: Str) -> Version { Version { bytes: copy text.bytes, mode: 0o600 } }
 
 fn held_texts(profiles: Store) -> List<Text> {
-  profiles.state.held.map(held => io.read_text(profiles.held_file(held.number)))
+  profiles.state.held.map(held => io.read_text(profiles.held_file(held.number).path))
 }
 
 test "the version that was seen is replaced, and nothing is left behind" {
@@ -38,7 +39,7 @@ test "the slot of a record from before modes were recorded is held" {
   io.save_private("/home/ann/.oneclient-slot", "seen")
   digest = version_of("seen").fingerprint().digest
   record = `{"path":"/home/ann/.mailrc","side":"outside","known":["DIGEST"]}`
-  io.save(record_file(profiles), record.replace("DIGEST", digest))
+  writes.save(record_file(profiles), record.replace("DIGEST", digest))
   finish(edit profiles)
   expect held_texts(profiles) == ["seen"] and not is_unfinished(profiles)
 }
@@ -56,9 +57,10 @@ test "a file stays if it's open for writing, or the disk can't swap" {
 // Leaves things as a run does that's killed just after it has swapped a stray for the link.
 fn leave_in_slot(profiles: Store, text: Str) -> Path {
   exchange = Exchange { path: mail, side: :outside, disposable: [version_of(text).fingerprint()] }
-  io.save(record_file(profiles), json.encode(exchange))
-  io.save_private(exchange.slot(profiles), text)
-  exchange.slot(profiles)
+  writes.save(record_file(profiles), json.encode(exchange))
+  slot = exchange.files(profiles).slot.path
+  io.save_private(slot, text)
+  slot
 }
 
 test "a file that was opened just before the swap stays in the slot until it's closed" {
@@ -78,6 +80,22 @@ test "someone else's link or folder is never removed from the slot" {
   if each(true, false) { io.make_folders(slot) } else { file_details.make_symlink("/etc/rc", slot) }
   expect finish(edit profiles) fails messages.Problem { .. }
   expect io.exists(slot) and is_unfinished(profiles)
+}
+
+test "an exchange stays unfinished while its folder is a link into the store" {
+  var profiles = store.open()
+  io.make_folders("/home/ann/mail")
+  exchange = Exchange { path: "/home/ann/mail/rc", side: :outside }
+  writes.save(record_file(profiles), json.encode(exchange))
+  io.save_private("/home/ann/mail/.oneclient-slot", "saved since")
+  io.rename("/home/ann/mail", "/home/ann/moved")
+  file_details.make_symlink(profiles.root, "/home/ann/mail")
+  expect finish(edit profiles) fails messages.Problem { .. }
+
+  io.remove("/home/ann/mail")
+  io.rename("/home/ann/moved", "/home/ann/mail")
+  finish(edit profiles)
+  expect held_texts(profiles) == ["saved since"]
 }
 
 test "a power cut at any stage doesn't lose a version that wasn't seen" {

@@ -10,6 +10,7 @@ import ./messages { problem }
 import ./names { Client, Managed }
 import ./store { Store }
 import ./versions { File, Fingerprint, Version }
+import ./writes
 
 data Inherited {
   // A path has two fingerprints while its copy is being replaced, since a kill may leave either.
@@ -203,17 +204,17 @@ fn Inherited.set(edit self, path: Managed, copies: [Version?]) {
 }
 
 fn read_inherited(profiles: Store, client: Client) -> Inherited {
-  file = profiles.inherited_file(client)
+  file = profiles.inherited_file(client).path
   saved = io.read(file) catch io.Error { reason: :missing, .. } { return Inherited {} }
   json.decode_saved<Inherited>(saved) catch e { fail problem("{file} is damaged: {e}") }
 }
 
 fn save_inherited(profiles: Store, client: Client, inherited: Inherited) {
-  io.save(profiles.inherited_file(client), json.encode(inherited))
+  writes.save(profiles.inherited_file(client), json.encode(inherited))
 }
 
 pub fn own(profiles: Store, client: Client, path: Managed) -> File? {
-  versions.read(profiles.profile_file(client, path))
+  versions.read(profiles.profile_file(client, path).path)
 }
 
 // Gives the client `version` in place of `seen`, which is kept as its previous version.
@@ -250,19 +251,20 @@ fn write(edit profiles: Store, client: Client, path: Managed, seen: Version?, ve
 
   claim if succeeds and seen is none {
     last Store.draft(_, version) returned draft
-      and last io.rename_new(draft, to) returned _
-      and to == profiles.profile_file(client, path)
+      and last io.rename_new(from, to) returned _
+      and from == draft.path
+      and to == profiles.profile_file(client, path).path
   }
 
   file = profiles.profile_file(client, path)
   if seen is none {
     io.make_folders(profiles.folder_above(client, path))
-    io.rename_new(profiles.draft(version), file)
+    writes.rename_new(profiles.draft(version), file)
   } else if seen != version {
     exchange.replace(edit profiles, path, :profile(client), seen, :file(version))
   } else {
     // A run that was killed may have written it, and the caller is about to drop its other copy.
-    io.sync(file)
-    io.sync_parent(file)
+    io.sync(file.path)
+    io.sync_parent(file.path)
   }
 }

@@ -8,6 +8,7 @@ import ./names { Client }
 import ./repair
 import ./status
 import ./store
+import ./writes
 import ./messages { Problem, describe, warn }
 
 // The client only changes when every link has just been seen in place.
@@ -19,6 +20,29 @@ claim before store.Store.flip(profiles, client) { profiles.state.switching_to ==
 
 // Only the commands that are asked to save a default do so.
 claim never uses store.Store.save_default except [commands.add, commands.set_default]
+
+// No other write reaches the defaults. Apart from syncing, making missing folders, taking the lock
+// and flipping the link, the program only changes files that are Writable.
+claim never uses io.lock except [store.open]
+
+claim never uses files except [
+  files.read,
+  io.sync,
+  io.sync_parent,
+  io.sync_tree,
+  io.make_folders,
+  io.make_private_folders,
+  io.lock,
+  store.Store.flip,
+  store.Store.save_default,
+  writes.save,
+  writes.save_draft,
+  writes.make_link,
+  writes.rename,
+  writes.rename_new,
+  writes.swap_names,
+  writes.remove,
+]
 
 // Only `inherit` and `add --shared` can make a client's own version count as a copy of a default.
 claim never uses layers.mark_inherited except [commands.inherit, commands.add]

@@ -286,6 +286,17 @@ test "a client's edit changes neither the default nor another client" with scena
   })
 }
 
+test "a client named like a part of the store is a client like any other" with scenarios {
+  client = each("defaults", "current", "held")
+  with_default(() => {
+    for command in ["new {client}", "switch {client}"] { _ = succeed(command) }
+    if each(true, false) { save_in_place(mail, "edit") } else { save_by_rename(mail, "edit") }
+    _ = succeed("switch acme")
+    expect (default_for(mail), seen_at(mail)) == ("personal", "personal")
+    expect version_for(client, mail) == "edit"
+  })
+}
+
 test "a new default reaches just the clients that have no version of their own" with scenarios {
   with_default(() => {
     _ = succeed("switch globex")

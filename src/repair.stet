@@ -1,5 +1,4 @@
 // Rescues the stray edits, and puts the links back.
-import file_details
 import io
 import ./attribution { Evidence }
 import ./exchange
@@ -8,6 +7,7 @@ import ./messages { Problem, describe, problem, say, warn }
 import ./names { Client, Managed, on_disk }
 import ./store { Store }
 import ./versions { File }
+import ./writes
 
 // Repairs every path that it can, and then fails if there's one that it couldn't.
 pub fn repair_links(edit profiles: Store) {
@@ -86,9 +86,9 @@ fn repair_link(edit profiles: Store, path: Managed) {
     :link(_) | :other =>
       fail problem("{path} isn't our link or a file: move it away, or release it")
     :missing => {
-      profiles.check_outside(path)
+      link = writes.outside(profiles, path).itself()
       io.make_folders(on_disk(names.folder_of(path)))
-      file_details.make_symlink(on_disk(profiles.link_target(path)), on_disk(path))
+      writes.make_link(profiles, path, link)
       io.sync_parent(on_disk(path))
       say("restored the link at {path}")
     }

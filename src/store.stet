@@ -16,6 +16,7 @@ import ./attribution { Doubt, Turn }
 import ./names { Client, Managed, on_disk }
 import ./messages { problem, say }
 import ./versions { Version }
+import ./writes { Writable }
 
 pub data HeldEdit { number: Int, path: Managed, doubt: Doubt }
 
@@ -60,31 +61,38 @@ fn read_state(file: Path) -> State {
 pub fn Store.change_state(edit self, change: fn(edit State)) {
   var state = @state
   change(edit state)
-  io.save("{@root}/state.json", "{json.pretty(json.encode(state))}\n")
+  writes.save(writes.in_store(self, "state.json"), "{json.pretty(json.encode(state))}\n")
   @state = state
 }
 
 fn profile_folder(client: Client) -> Text { "clients/{client}/files" }
 
-fn Store.inside(self, relative: Str) -> Path {
+pub fn Store.inside(self, relative: Str) -> Path {
   @root.inside(relative) else panic("the types of names rule out an invalid path")
 }
 
-pub fn Store.profile_file(self, client: Client, path: Managed) -> Path {
-  @inside("{profile_folder(client)}{path}")
+pub fn Store.profile_file(self, client: Client, path: Managed) -> Writable {
+  writes.in_store(self, "{profile_folder(client)}{path}")
 }
 
 pub fn Store.default_file(self, path: Managed) -> Path { @inside("defaults{path}") }
 
-pub fn Store.inherited_file(self, client: Client) -> Path {
-  @inside("clients/{client}/inherited.json")
+pub fn Store.inherited_file(self, client: Client) -> Writable {
+  writes.in_store(self, "clients/{client}/inherited.json")
 }
 
-pub fn Store.held_file(self, number: Int) -> Path { "{@root}/held/{number}" }
+pub fn Store.held_file(self, number: Int) -> Writable { writes.in_store(self, "held/{number}") }
 
 // A managed path's folder can become a link into the store at any time. Repairing the path would
 // then replace a default, or a client's only version, with a link.
 pub fn Store.contains(self, path: Managed) -> Bool {
+  claim if succeeds {
+    last io.is_within(above, root) returned is_within
+      and above == on_disk(names.folder_of(path))
+      and root == @root
+      and result == is_within
+  }
+
   io.is_within(on_disk(names.folder_of(path)), @root)
 }
 
@@ -99,22 +107,26 @@ pub fn Store.link_target(self, path: Managed) -> Text {
   "{@real_root}/current{path}"
 }
 
-pub fn Store.draft_file(self) -> Path { "{@root}/draft" }
+pub fn Store.draft_file(self) -> Writable { writes.in_store(self, "draft") }
 
 // Writes a version to a scratch file, from which it can be renamed to anywhere in the store.
-pub fn Store.draft(self, version: Version) -> Path {
+pub fn Store.draft(self, version: Version) -> Writable {
   file = @draft_file()
-  versions.write_draft(file, version)
+  writes.save_draft(file, version)
   file
 }
 
 fn Store.save(self, relative: Str, version: Version) {
+  proved require not relative.starts_with("defaults")
+
   io.make_folders(@inside(names.folder_of(relative)))
-  io.rename(@draft(version), @inside(relative))
+  writes.rename(@draft(version), writes.in_store(self, relative))
 }
 
+// The only write to the defaults, which aren't Writable.
 pub fn Store.save_default(self, path: Managed, version: Version) {
-  @save("defaults{path}", version)
+  io.make_folders(@inside(names.folder_of("defaults{path}")))
+  io.rename(@draft(version).path, @default_file(path))
 }
 
 pub fn Store.save_previous(self, client: Client, path: Managed, version: Version) {
@@ -143,7 +155,8 @@ pub fn Store.hold(edit self, path: Managed, version: Version, doubt: Doubt) {
   claim if succeeds {
     any held in @state.held {
       held.path == path
-        and (is_found(@held_file(held.number), version) or is_saved("held/{held.number}", version))
+        and (is_found(@held_file(held.number).path, version)
+          or is_saved("held/{held.number}", version))
     }
   }
 
@@ -156,7 +169,7 @@ pub fn Store.hold(edit self, path: Managed, version: Version, doubt: Doubt) {
 
 fn Store.find_held(self, path: Managed, version: Version) -> Int? {
   for held in @state.held {
-    if held.path == path and versions.read(@held_file(held.number))?.version == version {
+    if held.path == path and versions.read(@held_file(held.number).path)?.version == version {
       return held.number
     }
   }
@@ -181,14 +194,14 @@ pub fn Store.forget_held(edit self, number: Int) {
   claim every held in old @state.held { held.number == number or @state.held.has(held) }
   claim before io.remove(removed, _) {
     last Store.held_file(_, stored) returned file
-      and removed == file
+      and removed == file.path
       and (stored == number or not (old @state.held).any(held => held.number == stored))
   }
 
   @change_state(state => state.held.retain(held => held.number != number))
   for name in io.list_names("{@root}/held") {
     stored = name.to_int() else continue
-    if not @state.held.any(held => held.number == stored) { io.remove(@held_file(stored)) }
+    if not @state.held.any(held => held.number == stored) { writes.remove(@held_file(stored)) }
   }
 }
 
