@@ -63,16 +63,28 @@ fn repair_and_refresh(edit profiles: Store) {
   if store.active_client() is some(client) { layers.refresh(edit profiles, client) }
 }
 
+// Whether this version was read from the path, at a time when the path wasn't managed.
+spec fn is_addition(path: Managed, version: Version) -> Bool {
+  any read_addition(profiles, added) returned found {
+    (added, found) == (path, version) and not profiles.state.managed.has(path)
+  }
+}
+
 pub fn add(arguments: [Text], is_shared: Bool) {
   claim if not is_shared {
     Store.save_default never called and layers.mark_inherited never called
   }
+
+  // Only a file that wasn't managed becomes a default, so no client's version does.
+  claim before Store.save_default(_, path, version) { is_addition(path, version) }
 
   var profiles = store.open()
   client = required_client()
   paths = arguments.map(argument => resolve(argument))
   var additions = Map<Managed, Version>()
   for path in paths {
+    invariant every added, version in additions { is_addition(added, version) }
+
     if not profiles.state.managed.has(path) { additions[path] = read_addition(profiles, path) }
   }
 
@@ -115,6 +127,17 @@ fn resolve(argument: Str) -> Managed {
 }
 
 pub fn set_default(argument: Str, source: Path) {
+  // What's saved is the file that was named, and only for the path that was named.
+  claim before Store.save_default(_, path, version) {
+    last find_managed(_, argument) returned named
+      and path == named
+      and any io.real_path(given) returned real {
+        given == source and any versions.read(file) returned some(found) {
+          file == on_disk(real) and found.version == version
+        }
+      }
+  }
+
   var profiles = store.open()
   client = required_client()
   path = find_managed(profiles, argument)

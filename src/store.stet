@@ -67,6 +67,13 @@ pub fn Store.change_state(edit self, change: fn(edit State)) {
 
 fn profile_folder(client: Client) -> Text { "clients/{client}/files" }
 
+// Whatever the names are, following a managed path's link through `current` never climbs out of the
+// client's profile. So an editor that saves through it can't reach the defaults.
+pub proof fn link_stays_in_profile(client: Client, path: Managed) {
+  claim not client.bytes.has('/') and client != ".." and client != "." and client != ""
+  claim path.bytes.starts_with("/") and system.is_safe_relative_path(path.bytes[1..])
+}
+
 pub fn Store.inside(self, relative: Str) -> Path {
   @root.inside(relative) else panic("the types of names rule out an invalid path")
 }
@@ -125,6 +132,13 @@ fn Store.save(self, relative: Str, version: Version) {
 
 // The only write to the defaults, which aren't Writable.
 pub fn Store.save_default(self, path: Managed, version: Version) {
+  claim never uses files except [io.make_folders, Store.draft, io.rename]
+  claim before io.rename(from, to, _) {
+    last Store.draft(_, version) returned draft and from == draft.path and to == @default_file(path)
+  }
+
+  claim if succeeds { io.rename returned _ }
+
   io.make_folders(@inside(names.folder_of("defaults{path}")))
   io.rename(@draft(version).path, @default_file(path))
 }
