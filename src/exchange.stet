@@ -207,5 +207,9 @@ fn rescue(edit profiles: Store, exchange: Exchange, slot: Path) {
 
 // What a program writes to a file after it has been replaced would be lost.
 pub fn check_closed(file: Path) {
+  claim if succeeds {
+    last io.is_open_for_writing(file) returned is_open and is_open != true
+  }
+
   if io.is_open_for_writing(file) == true { fail io.error(file, :busy) }
 }

@@ -72,6 +72,9 @@ fn repair_link(edit profiles: Store, path: Managed) {
       and stray == found
   }
 
+  // One that's still being written is neither filed nor held.
+  claim before rescue { exchange.check_closed(on_disk(path)) returned _ }
+
   // A stray is only replaced once that very version is in a profile, or held.
   claim before exchange.replace(_, replaced_path, side, seen, replacement) {
     side is not :outside

@@ -50,6 +50,21 @@ pub fn despite_editors<T: Owned, E>(work: fn() -> T fails E | io.Error) -> T fai
 pub fn look(path: Path) -> Found { despite_editors(() => look_once(path)) }
 
 fn look_once(path: Path) -> Found {
+  // A file's bytes only count if it's the same file afterward, and nothing has changed it
+  // meanwhile.
+  claim if succeeds and result is :file(found) {
+    last file_details.metadata(path, _) returned some(earlier)
+      and last io.File.read_all returned contents
+      and last file_details.metadata_of<io.File> returned later
+      and later.is_same_file(earlier)
+      and later.changed == earlier.changed
+      and found.version.bytes == contents
+      and found.version.mode == later.mode & 0o777
+      and (found.times.written, found.times.changed) == (later.modified, later.changed)
+  }
+
+  claim before file_details.metadata_of { io.File.read_all returned _ }
+
   before = file_details.metadata(path, follow: false) else return :missing
   if before.kind is :link {
     target = file_details.link_target(path) catch io.Error { reason: :invalid, .. } {

@@ -38,6 +38,17 @@ def draft_from_before_the_switch_is_held():
         assert mail.read_text() == "globex\n"
 
 
+def copy_that_keeps_its_old_time_is_held():
+    home = Home()
+    [mail] = home.manage(".mailrc")
+    backup = home.path / "backup"
+    backup.write_text("written for the first client\n")
+    home.run("switch", "globex")
+    subprocess.run(["cp", "-p", "--remove-destination", backup, mail], check=True)
+    assert "it dates from before the last switch" in home.run("repair")
+    assert mail.read_text() == "globex\n"
+
+
 def open_stray_stops_the_switch():
     home = Home()
     [mail] = home.manage(".mailrc")
@@ -46,9 +57,20 @@ def open_stray_stops_the_switch():
         refused = home.attempt("switch", "globex")
         assert refused.returncode == 1 and "is being written" in refused.stderr, refused
         assert home.run("current") == "acme\n"
+        assert home.version("acme", mail) == "acme\n"
         writer.write("finished\n")
     home.run("switch", "globex")
     assert home.version("acme", mail) == "finished\n"
+
+
+def open_file_is_not_added():
+    home = Home()
+    mail = home.path / ".mailrc"
+    with open(mail, "w"):
+        refused = home.attempt("add", "--shared", mail)
+        assert refused.returncode == 1 and "is being written" in refused.stderr, refused
+    assert home.run("status") == "* acme\n  globex\n"
+    assert not (home.store / "defaults").exists()
 
 
 def open_link_keeps_writing_to_its_client():
@@ -103,7 +125,9 @@ def a_reader_never_sees_two_clients():
 
 sed_edit_is_filed_with_its_mode()
 draft_from_before_the_switch_is_held()
+copy_that_keeps_its_old_time_is_held()
 open_stray_stops_the_switch()
+open_file_is_not_added()
 open_link_keeps_writing_to_its_client()
 odd_names_and_other_disks_work()
 a_reader_never_sees_two_clients()
