@@ -159,6 +159,11 @@ pub fn finish(edit profiles: Store) {
         or rescue(_, exchange, used.slot.path) returned _)
   }
 
+  // The swap is on the disk before what it displaced is dealt with.
+  claim before rescue {
+    last Exchange.files returned used and io.sync_parent(used.target.path) returned _
+  }
+
   record = record_file(profiles)
   saved = io.read(record.path) catch io.Error { reason: :missing, .. } { return }
   exchange = json.decode_saved<Exchange>(saved) catch e {
@@ -167,7 +172,7 @@ pub fn finish(edit profiles: Store) {
 
   Files { target, draft, slot } = exchange.files(profiles)
   if io.exists(slot.path) {
-    io.sync_parent(target.path)  // The swap must be on the disk before the removal.
+    io.sync_parent(target.path)
     rescue(edit profiles, exchange, slot.path)
     writes.remove(slot)
   }

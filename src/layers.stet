@@ -256,6 +256,12 @@ fn write(edit profiles: Store, client: Client, path: Managed, seen: Version?, ve
       and to == profiles.profile_file(client, path).path
   }
 
+  // If the client has it already, it's on the disk.
+  claim if succeeds and seen == version {
+    io.sync(profiles.profile_file(client, path).path) returned _
+      and io.sync_parent(profiles.profile_file(client, path).path) returned _
+  }
+
   file = profiles.profile_file(client, path)
   if seen is none {
     io.make_folders(profiles.folder_above(client, path))

@@ -67,6 +67,10 @@ pub fn save_draft(file: Writable, version: Version) {
   claim before io.save_private(path, bytes) { path == file.path and bytes == version.bytes }
   claim before file_details.chmod(path, mode) { path == file.path and mode == version.mode }
 
+  // Its bytes and its mode are on the disk before anyone renames it.
+  claim before io.sync { file_details.chmod returned _ and io.save_private returned _ }
+  claim if succeeds { io.sync(file.path) returned _ }
+
   versions.write_draft(file.path, version)
 }
 
