@@ -423,6 +423,18 @@ test "a released path keeps what it showed, and stops following switches" with s
   })
 }
 
+test "a released path that's added again loses no client's version" with scenarios {
+  with_settings(() => {
+    _ = succeed("release {mail}")
+    save_in_place(mail, "edited while released")
+    _ = succeed("add {mail}")
+    expect is_link(mail) and seen_at(mail) == "edited while released"
+    expect read_file("{store_folder}/clients/acme/previous{mail}") == "acme mail"
+    _ = succeed("switch globex")
+    expect seen_at(mail) == "globex mail"
+  })
+}
+
 test "releasing a path that blocks the switch lets it go ahead" with scenarios {
   with_settings(() => {
     make_link(mail, "/etc/mailrc")
@@ -585,6 +597,29 @@ test "a release that's killed at any stage leaves no scratch file, and holds not
         expect not exists("/home/ann/.config/billing/.oneclient-{name}")
       }
     }
+  })
+}
+
+test "a save that a killed run left in the slot is held, whichever command is next" with scenarios {
+  with_settings(() => {
+    write_file("new", "new default")
+    write_file("{store_folder}/exchange.json", "\{\"path\":\"{mail}\",\"side\":\"outside\"}")
+    write_file("/home/ann/.oneclient-slot", "raced")
+    if each(true, false) { save_by_rename(mail, "saved after the kill") }
+
+    _ = succeed(
+      each(
+        "repair",
+        "switch acme",
+        "switch globex",
+        "release {mail}",
+        "inherit {mail}",
+        "default {mail} new",
+        "add new",
+      )
+    )
+
+    expect is_held("raced") and not exists("/home/ann/.oneclient-slot")
   })
 }
 
