@@ -124,8 +124,10 @@ fn displace(profiles: Store, exchange: Exchange, replacement: Replacement) {
     last Exchange.files(exchange, _) returned used and draft == used.draft
   }
 
-  claim before writes.rename_new(_, to) {
-    last Exchange.files(exchange, _) returned used and to == used.slot
+  claim before writes.rename_new(from, to) {
+    last Exchange.files(exchange, _) returned used
+      and to == used.slot
+      and (from == used.target or writes.save_draft(from) returned _)
   }
 
   claim before writes.swap_names(one, other) {
@@ -157,6 +159,12 @@ pub fn finish(edit profiles: Store) {
       and last Exchange.files(exchange, _) returned used
       and (io.exists(used.slot.path) returned false
         or rescue(_, exchange, used.slot.path) returned _)
+  }
+
+  // Only the record and the scratch files are removed.
+  claim before writes.remove(removed) {
+    last Exchange.files returned used
+      and (removed == used.slot or removed == used.draft or removed == record_file(old profiles))
   }
 
   // The swap is on the disk before what it displaced is dealt with.

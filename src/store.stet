@@ -82,7 +82,11 @@ pub fn Store.profile_file(self, client: Client, path: Managed) -> Writable {
   writes.in_store(self, "{profile_folder(client)}{path}")
 }
 
-pub fn Store.default_file(self, path: Managed) -> Path { @inside("defaults{path}") }
+pub fn Store.default_file(self, path: Managed) -> Path {
+  claim system.is_joined_inside(result.bytes, @root.bytes, "defaults" + path.bytes)
+
+  @inside("defaults{path}")
+}
 
 pub fn Store.inherited_file(self, client: Client) -> Writable {
   writes.in_store(self, "clients/{client}/inherited.json")
@@ -118,6 +122,8 @@ pub fn Store.draft_file(self) -> Writable { writes.in_store(self, "draft") }
 
 // Writes a version to a scratch file, from which it can be renamed to anywhere in the store.
 pub fn Store.draft(self, version: Version) -> Writable {
+  claim if succeeds { writes.save_draft(result, version) returned _ }
+
   file = @draft_file()
   writes.save_draft(file, version)
   file
@@ -125,6 +131,10 @@ pub fn Store.draft(self, version: Version) -> Writable {
 
 fn Store.save(self, relative: Str, version: Version) {
   proved require not relative.starts_with("defaults")
+  claim if succeeds { io.rename returned _ }
+  claim before io.rename(from, to, _) {
+    last Store.draft(_, version) returned draft and from == draft.path and to == @inside(relative)
+  }
 
   io.make_folders(@inside(names.folder_of(relative)))
   writes.rename(@draft(version), writes.in_store(self, relative))
