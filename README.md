@@ -71,23 +71,63 @@ client's own version, the old one is kept in clients/NAME/previous/ until the ne
   NFS can't. Dating an edit assumes that the clock wasn't set back during the switch.
 
 ## How sure it is
-Proved:
-- The link is flipped only if the latest check of all the links passed. The check itself is only
-  tested.
-- A stray is filed only with the active client, and only if the rule for strays doesn't hold it. Its
-  link is put back only after it has been filed or held.
-- That rule never files a changed file whose recorded times reach back to the last switch, that's
-  older than the profile's version, or that was found to look like another client's. It doesn't hold
-  an ordinary edit. Reading the times and comparing the files' lines are only tested.
-- Only `default` and `add --shared` call the code that saves a default. That no other write or link
-  reaches the defaults is only tested.
-- The rule for layering never takes a file for a default unless it's recorded as a copy of one.
-  Keeping that record is only tested.
-- `assign` forgets a held edit only after filing it.
+The proofs say what one run does with what it reads. They don't say that a command succeeds, or what
+a kill or another program does between two of its steps. Those are tested.
+
+**One client at a time**
+- Proved: only `switch` flips the link, at most once, to the client named, and by one rename. It
+  does so only if its latest check found our link at every managed path.
+- Proved: every link that's made for a managed path leads through `current`, and no client's name or
+  path can make it climb out of the profile.
+
+**Whose edit it is**
+- Proved: a repair files a stray only with the active client, for the path where it was found, and
+  only if the rule for strays doesn't hold it. Its link is put back only after that very version has
+  been filed, or held for that path.
+- Proved: that rule never files a changed file whose recorded times reach back to the last switch,
+  that's older than the profile's version, or that looks like the version of any other client. It
+  doesn't hold an ordinary edit.
+- Proved: a switch is marked as unfinished before it flips, and a repair only clears that mark if it
+  succeeds. Meanwhile a changed stray is filed only if its time of creation is known.
+- Proved: `assign` files the edit with that number, for its own path, with the client named, and
+  forgets it only after that. `assign` and `discard` forget no other edit.
+- Only tested: reading the active client's name from the link, and a file's time of creation.
+  "Looks like" is a guess from the lines, and misses a copy that has a line of the active client's.
+
+**The defaults**
+- Proved: only `default` and `add --shared` save a default. The first saves the file that you named,
+  and the second only files that weren't managed.
+- Proved: no other write reaches the defaults. Apart from the flip and making missing folders, each
+  goes through src/writes.stet, to a name in the store that isn't under defaults/, or to one in a
+  managed path's folder.
+- Checked at run time: that this folder isn't in the store, and that each name in the store is a
+  plain one. Working out a path's folder is only tested.
+- Not covered: a link that someone plants in the store or at a reserved name, or that replaces a
+  folder just after that check.
+
+**No edit is lost**
+- Proved: a file is only taken as read if its time of change was the same before and after. A stray
+  is left alone if the system says that it's open for writing.
+- Proved: when a managed path or a client's version is swapped for another, a record is saved first.
+  The file that comes out is held unless it has the mode and the SHA-256 of the version that was
+  expected there, or of its replacement.
+- Proved: a new version is synced before it's renamed into place, and a swap before the file that
+  came out is removed.
+- Only tested: that those steps add up to losing nothing after a race, a kill or a power cut, that
+  `inherit` keeps the version that it gives up, and what `release` leaves behind.
+
+**Layers**
+- Proved: handing out defaults never replaces or removes what it found to be a client's own version,
+  nor records one as a copy of a default. A version is the client's own unless its mode and its
+  SHA-256 are both recorded as those of a copy.
+- Only tested: that every client does get the new default, and what `inherit` and `add --shared`
+  record.
 
 Tested on a simulated machine: an editor's save, with and without a kill, before every file
-operation of a switch and of a change of default; kills, power cuts and disk faults; two runs at
-once; and generated sequences of commands against a simple model.
+operation of a switch and of a change of default; a `chmod` likewise, in a repair and a change of
+default; kills, power cuts and disk faults; two runs at once; and generated sequences of commands
+and edits, for three clients, against a simple model.
 
 Tested with the built program: real editors and open files, a reader that watches for mixed clients
-during switches, SIGKILL at each system call that changes a name, and 500 strays at once.
+during switches, SIGKILL at each system call that changes a name (where strace is installed), and
+500 strays at once.
