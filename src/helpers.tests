@@ -36,6 +36,11 @@ pub fn exists(path: Str) -> Bool {
   })
 }
 
+// The files, on the whole disk, that have this in their paths.
+pub fn files_named(part: Str) -> List<Text> {
+  main_host().edit_disk(disk => disk.files.keys().filter(path => path.contains(part)))
+}
+
 // What a program that opens the path would read.
 pub fn seen_at(path: Str) -> Text? {
   main_host().edit_disk(disk => with Fs, Disk, FileInfo, FileControl = edit disk {

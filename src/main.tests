@@ -6,8 +6,9 @@ import server/scenarios {
 }
 import ./versions { Mode, Version }
 import ./helpers {
-  active_now, billing, delete, exists, is_link, mail, make_link, refusal, save_by_rename,
-  save_in_place, seen_at, set_mode, store_folder, succeed, sync_saves, version_at, version_of,
+  active_now, billing, delete, exists, is_link, mail, make_link, files_named, refusal,
+  save_by_rename, save_in_place, seen_at, set_mode, store_folder, succeed, sync_saves, version_at,
+  version_of,
 }
 
 fn with_tool(scene: fn()) {
@@ -380,6 +381,16 @@ test "a path whose folder has become a link into the store is left alone" with s
   })
 }
 
+test "a link at the draft's name doesn't lead a release to the default" with scenarios {
+  with_default(() => {
+    save_in_place(mail, "acme mail")
+    make_link("/home/ann/.oneclient-draft", "{store_folder}/defaults{mail}")
+    outcome = run_command("release {mail}")
+    expect default_for(mail) == "personal"
+    expect outcome.exit_code == 0 and not is_link(mail) and seen_at(mail) == "acme mail"
+  })
+}
+
 test "a client that lacks a file can create it through the link" with scenarios {
   with_clients(() => {
     write_file(billing, "acme code")
@@ -593,6 +604,7 @@ test "a release that's killed at any stage leaves no scratch file, and holds not
       expect operation < 120  // So no stage was left out.
       expect version_at(billing) == version_of("acme code", 0o644)
       expect succeed("review") == "no edit is held\n"
+      expect files_named(".oneclient-") == []
       for name in ["slot", "draft"] {
         expect not exists("/home/ann/.config/billing/.oneclient-{name}")
       }
