@@ -102,8 +102,8 @@ a kill or another program does between two of its steps. Those are tested.
   managed path's folder.
 - Checked at run time: that this folder isn't in the store, and that each name in the store is a
   plain one. Working out a path's folder is only tested.
-- Not covered: a link that someone plants in the store or at a reserved name, or that replaces a
-  folder just after that check.
+- Not covered: a link that someone plants in the store, or that replaces a folder just after that
+  check.
 
 **No edit is lost**
 - Proved: a file is only taken as read if its time of change was the same before and after. A stray

@@ -153,12 +153,14 @@ pub fn is_unfinished(profiles: Store) -> Bool { io.exists(record_file(profiles).
 pub fn finish(edit profiles: Store) {
   claim profiles.state.switching_to == old profiles.state.switching_to
 
-  // Nothing is removed, not even the record, until the slot is known to be empty or rescued.
-  claim before io.remove(_, _) {
-    last json.decode_saved<Exchange> returned exchange
-      and last Exchange.files(exchange, _) returned used
-      and (io.exists(used.slot.path) returned false
-        or rescue(_, exchange, used.slot.path) returned _)
+  // Apart from the draft that holding an edit is written to, nothing is removed, not even the
+  // record, until the slot is known to be empty or rescued.
+  claim before io.remove(removed, _) {
+    removed == (old profiles).draft_file().path
+      or (last json.decode_saved<Exchange> returned exchange
+        and last Exchange.files(exchange, _) returned used
+        and (io.exists(used.slot.path) returned false
+          or rescue(_, exchange, used.slot.path) returned _))
   }
 
   // Only the record and the scratch files are removed.

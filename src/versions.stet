@@ -105,10 +105,12 @@ pub fn read(path: Path) -> File? {
   }
 }
 
-// Writes a file that is about to be renamed into place. Its bytes appear all at once, but its mode
-// comes a moment later.
+// Writes a file that is about to be renamed into place. It's always a new file, so a link that has
+// this name isn't followed.
 pub fn write_draft(path: Path, version: Version) {
-  io.save_private(path, version.bytes)
+  io.remove(path, durable: false)
+  file = io.create_new(path, none)
+  file.write_at(0, version.bytes)
   file_details.chmod(path, version.mode)
-  io.sync(path)
+  file.sync()
 }

@@ -1,7 +1,7 @@
 // The files that this program may change, and the ways in which it changes them.
 //
 // Only this module can make a Writable, and it never makes one for a default. So no write here
-// reaches the defaults, unless someone has planted a link in the store or at a scratch name.
+// reaches the defaults, unless someone has planted a link in the store.
 import file_details
 import io
 import system { components_of }
@@ -62,14 +62,34 @@ pub fn save(file: Writable, contents: [u8]) {
   io.save(file.path, contents)
 }
 
+spec fn is_just_created(file: io.File) -> Bool {
+  any io.create_new returned created { identical(file, created) }
+}
+
 pub fn save_draft(file: Writable, version: Version) {
-  claim never uses files except [io.save_private, file_details.chmod, io.sync]
-  claim before io.save_private(path, bytes) { path == file.path and bytes == version.bytes }
+  claim never uses files except [
+    io.remove,
+    io.create_new,
+    io.File.write_at,
+    file_details.chmod,
+    io.File.sync,
+  ]
+
+  // The bytes only go to a file that has just been created with this name, and so through no link.
+  claim before io.remove(path, _) { path == file.path }
+  claim before io.create_new(path, _) { path == file.path }
+  claim before io.File.write_at(written, at, bytes) {
+    is_just_created(written) and at == 0 and bytes == version.bytes
+  }
+
   claim before file_details.chmod(path, mode) { path == file.path and mode == version.mode }
 
   // Its bytes and its mode are on the disk before anyone renames it.
-  claim before io.sync { file_details.chmod returned _ and io.save_private returned _ }
-  claim if succeeds { io.sync(file.path) returned _ }
+  claim before io.File.sync(synced) {
+    is_just_created(synced) and file_details.chmod returned _ and io.File.write_at returned _
+  }
+
+  claim if succeeds { io.File.sync returned _ }
 
   versions.write_draft(file.path, version)
 }
