@@ -73,6 +73,17 @@ def open_file_is_not_added():
     assert not (home.store / "defaults").exists()
 
 
+def open_file_is_not_released():
+    home = Home()
+    [mail] = home.manage(".mailrc")
+    with open(mail, "w") as writer:
+        refused = home.attempt("release", mail)
+        assert refused.returncode == 1 and "is being written" in refused.stderr, refused
+        writer.write("finished\n")
+    home.run("release", mail)
+    assert not mail.is_symlink() and mail.read_text() == "finished\n"
+
+
 def open_link_keeps_writing_to_its_client():
     home = Home()
     [mail] = home.manage(".mailrc")
@@ -128,6 +139,7 @@ draft_from_before_the_switch_is_held()
 copy_that_keeps_its_old_time_is_held()
 open_stray_stops_the_switch()
 open_file_is_not_added()
+open_file_is_not_released()
 open_link_keeps_writing_to_its_client()
 odd_names_and_other_disks_work()
 a_reader_never_sees_two_clients()
