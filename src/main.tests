@@ -555,6 +555,33 @@ test "an edit at any stage of a change of default is kept, even after a kill" wi
   })
 }
 
+test "an edit at any stage of any other command is shown or held, even after a kill"
+    with scenarios {
+  set_time_limit(300s)
+  operation = each(1..=240)
+  (setup, command) = each(
+    ("repair", "release {billing}"),
+    ("inherit {billing}", "release {billing}"),  // There's no file behind the link.
+    ("release {billing}", "add {billing}"),
+    ("repair", "assign 1 globex"),
+  )
+
+  with_settings(() => {
+    hold_edit("signature")
+    _ = succeed(setup)
+    by_rename = each(true, false)
+    made_for = interrupt(command, operation, each(true, false), () => {
+      if by_rename { save_by_rename(billing, "edit") } else { save_in_place(billing, "edit") }
+    })
+
+    if made_for is not none {
+      expect operation < 240  // So no stage was left out.
+      expect seen_at(billing) == "edit" or is_held("edit")
+      expect version_for("globex", billing) == "globex code"
+    }
+  })
+}
+
 // The active client has this version of the path, or else it's the one edit that's held.
 fn expect_shown_or_held(path: Str, text: Str, mode: Mode) {
   if version_at(path) == version_of(text, mode) {
