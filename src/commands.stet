@@ -164,6 +164,7 @@ pub fn release(argument: Str) {
   exchange.finish(edit profiles)
   if is_intact(profiles, path) and not profiles.contains(path) {
     shown = if store.active_client() is some(client) {
+      exchange.check_closed(profiles.profile_file(client, path).path)
       layers.own(profiles, client, path)
     } else {
       none

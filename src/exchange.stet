@@ -9,7 +9,7 @@ import json { Json }
 import ./messages { problem }
 import ./names { Client, Managed, on_disk }
 import ./store { Store }
-import ./versions { Fingerprint, Version }
+import ./versions { File, Fingerprint, Version }
 import ./writes { Writable }
 
 const slot_name = ".oneclient-slot"
@@ -25,7 +25,13 @@ pub type Replacement = link | file(Version) | nothing
 
 // `disposable` has the versions that may be thrown away if they turn up in the slot. An older
 // record has none, since its digests left out the mode, and so whatever is in its slot is held.
-data Exchange { path: Managed, side: Side, disposable: List<Fingerprint> = [] }
+data Exchange {
+  path: Managed,
+  side: Side,
+  disposable: List<Fingerprint> = [],
+  // If it's our link that's replaced, a save through it goes to this client's version instead.
+  linked_client: Client? = none,
+}
 
 Exchange is Json {
   is_saved = true
@@ -84,6 +90,13 @@ pub fn replace(
       }
   }
 
+  // If our link is replaced, the record says whose version it led to.
+  claim before displace(_, exchange, _) {
+    side is not :outside
+      or seen is not none
+      or (last Store.active_turn returned active and exchange.linked_client == active?.0)
+  }
+
   // The last exchange is finished, and this one is on record, before anything moves.
   claim before json.encode<Exchange> { finish returned _ }
   claim before displace { finish.calls.size == 1 }
@@ -99,6 +112,7 @@ pub fn replace(
 
   finish(edit profiles)
   var exchange = Exchange { path, side }
+  if side is :outside and seen is none { exchange.linked_client = profiles.active_turn()?.0 }
   if seen is some(version) { exchange.disposable.push(version.fingerprint()) }
   if replacement is :file(version) { exchange.disposable.push(version.fingerprint()) }
   writes.save(record_file(profiles), json.encode(exchange))
@@ -191,18 +205,25 @@ pub fn finish(edit profiles: Store) {
   writes.remove(record)
 }
 
+// Whether the file was disposable, or has been held as it was found.
+spec fn is_dealt_with(exchange: Exchange, file: File) -> Bool {
+  exchange.disposable.has(file.version.fingerprint())
+    or Store.hold(_, exchange.path, file.version, _) returned _
+}
+
 // Returns only if what's in the slot can be removed without loss.
 fn rescue(edit profiles: Store, exchange: Exchange, slot: Path) {
   // A writer may finish at any moment, so the slot is only read once it's known to be closed.
   claim before versions.look(_) { check_closed(slot) returned _ }
 
-  // A file there was disposable, or has been held as it was found.
   claim if succeeds {
     any versions.look(place) returned found {
       place == slot and match found {
-        :file(file) => exchange.disposable.has(file.version.fingerprint())
-          or Store.hold(_, exchange.path, file.version, _) returned _
+        :file(file) => is_dealt_with(exchange, file)
         :link(target) => target == (old profiles).link_target(exchange.path)
+          and (exchange.linked_client is none or any rescue_linked(_, rescued, client) returned _ {
+            rescued == exchange and exchange.linked_client == client
+          })
         :missing => true
         :other => false
       }
@@ -211,12 +232,33 @@ fn rescue(edit profiles: Store, exchange: Exchange, slot: Path) {
 
   check_closed(slot)
   match versions.look(slot) {
-    :file(file) => if not exchange.disposable.has(file.version.fingerprint()) {
-      profiles.hold(exchange.path, file.version, :raced)
-    }
+    :file(file) => hold_if_news(edit profiles, exchange, file)
     :missing => {}
-    :link(target) if target == profiles.link_target(exchange.path) => {}
+    :link(target) if target == profiles.link_target(exchange.path) => {
+      if exchange.linked_client is some(client) { rescue_linked(edit profiles, exchange, client) }
+    }
     :link(_) | :other => fail problem("{slot} came from {exchange.path}: move it away")
+  }
+}
+
+// Nothing leads to the client's version any more, so nobody would see a save that it has just had.
+fn rescue_linked(edit profiles: Store, exchange: Exchange, client: Client) {
+  spec linked = (old profiles).profile_file(client, exchange.path).path
+  claim before versions.read(_) { check_closed(linked) returned _ }
+  claim if succeeds {
+    any versions.read(place) returned found {
+      place == linked and (if found is some(file) { is_dealt_with(exchange, file) } else { true })
+    }
+  }
+
+  behind_link = profiles.profile_file(client, exchange.path).path
+  check_closed(behind_link)
+  if versions.read(behind_link) is some(file) { hold_if_news(edit profiles, exchange, file) }
+}
+
+fn hold_if_news(edit profiles: Store, exchange: Exchange, file: File) {
+  if not exchange.disposable.has(file.version.fingerprint()) {
+    profiles.hold(exchange.path, file.version, :raced)
   }
 }
 

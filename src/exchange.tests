@@ -73,6 +73,25 @@ test "a file that was opened just before the swap stays in the slot until it's c
   expect held_texts(profiles) == ["seen, and more"]
 }
 
+test "a save through a link that's being replaced is waited for, and held" {
+  var profiles = store.open()
+  profiles.add_client("acme")
+  profiles.flip("acme")
+  io.make_folders(profiles.folder_above("acme", mail))
+  writes.make_link(profiles, mail, writes.outside(profiles, mail).itself())
+  writer = io.open_to_write(profiles.profile_file("acme", mail).path)
+  replacement: Replacement = each(:nothing, :file(version_of("seen")))
+  expect replace(edit profiles, mail, :outside, none, replacement) fails io.Error {
+    reason: :busy,
+    ..,
+  }
+
+  writer.add("saved since")
+  _ = take writer
+  finish(edit profiles)
+  expect held_texts(profiles) == ["saved since"]
+}
+
 test "someone else's link or folder is never removed from the slot" {
   var profiles = store.open()
   slot = leave_in_slot(profiles, "seen")
