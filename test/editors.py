@@ -84,6 +84,20 @@ def open_file_is_not_released():
     assert not mail.is_symlink() and mail.read_text() == "finished\n"
 
 
+def open_held_edit_is_not_assigned():
+    home = Home()
+    [mail] = home.manage(".mailrc")
+    save_by_rename(mail, "globex\nsignature\n")
+    home.run("repair")
+    with open(home.store / "held/1", "w") as writer:
+        refused = home.attempt("assign", "1", "globex")
+        assert refused.returncode == 1 and "is being written" in refused.stderr, refused
+        assert home.version("globex", mail) == "globex\n"
+        writer.write("reviewed\n")
+    home.run("assign", "1", "globex")
+    assert home.version("globex", mail) == "reviewed\n"
+
+
 def open_link_keeps_writing_to_its_client():
     home = Home()
     [mail] = home.manage(".mailrc")
@@ -140,6 +154,7 @@ copy_that_keeps_its_old_time_is_held()
 open_stray_stops_the_switch()
 open_file_is_not_added()
 open_file_is_not_released()
+open_held_edit_is_not_assigned()
 open_link_keeps_writing_to_its_client()
 odd_names_and_other_disks_work()
 a_reader_never_sees_two_clients()
