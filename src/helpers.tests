@@ -1,7 +1,7 @@
 // What the scenario tests share. They run the real main on a simulated machine.
 import file_details
 import io
-import server/scenarios { main_host, run_command }
+import server/scenarios { main_host, run_command, wait }
 import ./names { on_disk }
 import ./versions { Mode, Version }
 
@@ -64,6 +64,24 @@ pub fn save_by_rename(path: Str, text: Str) {
   main_host().edit_disk(disk => with Fs, Disk, FileInfo, FileControl = edit disk {
     io.create_new(on_disk("{path}.new"), none).write_at(0, text)
     expect Fs.rename(:path(on_disk("{path}.new")), :path(on_disk(path))) is :done
+  })
+}
+
+// Saves in place, and keeps the file open for 30 s between the two parts.
+pub fn save_slowly(path: Str, first: Str, rest: Str) {
+  var writer = main_host().edit_disk(disk => with Fs, Disk, FileInfo, FileControl = edit disk {
+    :ok(handle) = Disk.open(:path(on_disk(path)), :open_or_create, :private) else panic("no file")
+    file = io.File.of(handle, path)
+    file.resize(0)
+    file.write_at(0, first)
+    some(file)
+  })
+
+  wait(30s)
+  main_host().edit_disk(disk => with Fs, Disk, FileInfo, FileControl = edit disk {
+    file = writer.take() else panic("it's still open")
+    file.add(rest)
+    file.close()
   })
 }
 

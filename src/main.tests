@@ -7,8 +7,8 @@ import server/scenarios {
 import ./versions { Mode, Version }
 import ./helpers {
   active_now, billing, delete, exists, is_link, mail, make_link, files_named, refusal,
-  save_by_rename, save_in_place, seen_at, set_mode, store_folder, succeed, sync_saves, version_at,
-  version_of,
+  save_by_rename, save_in_place, save_slowly, seen_at, set_mode, store_folder, succeed, sync_saves,
+  version_at, version_of,
 }
 
 fn with_tool(scene: fn()) {
@@ -579,6 +579,31 @@ test "an edit at any stage of any other command is shown or held, even after a k
       expect seen_at(billing) == "edit" or is_held("edit")
       expect version_for("globex", billing) == "globex code"
     }
+  })
+}
+
+test "half of a save never becomes a version, whenever its writer finishes" with scenarios {
+  set_time_limit(120s)
+  operation = each(1..=160)
+  (command, path): (Text, Text) = each(
+    ("repair", billing),
+    ("add --shared {editor}", editor),
+    ("assign 1 globex", "{store_folder}/held/1"),
+  )
+
+  with_settings(() => {
+    hold_edit("signature")
+    if path == billing { delete(billing) }
+    (_, (_, has_raced)) = tasks.all(
+      () => save_slowly(path, "half", " and the rest"),
+      () => {
+        wait(1s)
+        sim.pause_at_file_operation(operation, 1m, () => run_command(command), _ => wait(40s))
+      },
+    )
+
+    if operation == 160 { expect has_raced is none }  // So no stage was left out.
+    expect files_named(store_folder).all(file => read_file(file) != "half")
   })
 }
 
