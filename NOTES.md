@@ -37,7 +37,7 @@
   replaces a link again in each of five rounds of repairs.
 - If a path can't be repaired after the flip, the client has changed, and the command says so and
   exits with 1.
-- A file that's open for writing can't be added or released. A save that races with a release is
-  held.
+- A file that's open for writing can't be added, released or assigned. A save that races with a
+  release is held.
 - A released path's versions and default stay in the store, and apply again if it's added again.
 - A command waits while another is running, except for `current`.

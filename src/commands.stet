@@ -111,12 +111,14 @@ fn read_addition(profiles: Store, path: Managed) -> Version {
     fail problem("{path} is oneclient's own")
   }
 
-  exchange.check_closed(on_disk(path))
-  match versions.look(on_disk(path)) {
-    :file(file) => file.version
+  versions.despite_editors(() => match versions.look(on_disk(path)) {
+    :file(file) => {
+      exchange.check_whole(on_disk(path), file)
+      file.version
+    }
     :missing => fail io.error(on_disk(path), :missing)
     :link(_) | :other => fail problem("{path} isn't a regular file")
-  }
+  })
 }
 
 // Gives a file one spelling, by resolving its folder but not its own name, which may be our link.
@@ -232,8 +234,10 @@ pub fn assign(number: Int, client: Client) {
   path = held_path(profiles, number)
   file = profiles.held_file(number).path
   held = versions.read(file) else fail io.error(file, :missing)
+  exchange.check_whole(file, held)
   repair_links(edit profiles)
   layers.put(edit profiles, client, path, layers.own(profiles, client, path)?.version, held.version)
+  exchange.check_whole(file, held)  // If it has been saved again meanwhile, it stays held.
   profiles.forget_held(number)
   say("filed an edit of {path} with {client}")
 }

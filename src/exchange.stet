@@ -270,3 +270,15 @@ pub fn check_closed(file: Path) {
 
   if io.is_open_for_writing(file) == true { fail io.error(file, :busy) }
 }
+
+// Fails unless `found` is a finished save, and is still what's there. That nobody has the file open
+// now isn't enough, since a writer may have finished after it was read.
+pub fn check_whole(path: Path, found: File) {
+  claim before versions.look(_) { check_closed(path) returned _ }
+  claim if succeeds {
+    last versions.look(place) returned :file(again) and place == path and again == found
+  }
+
+  check_closed(path)
+  if versions.look(path) != :file(found) { fail io.error(path, :changed) }
+}

@@ -247,6 +247,22 @@ test "assigning one of several held edits files just that one" with scenarios {
   })
 }
 
+test "a held edit that's changed while it's being assigned stays held" with scenarios {
+  with_settings(() => {
+    hold_edit("signature")
+    save_by_rename(billing, "a stray, whose repair takes time")
+    (message, _) = tasks.all(
+      () => refusal("assign 1 globex"),
+      () => {
+        while not is_link(billing) { wait(1ms) }
+        save_in_place("{store_folder}/held/1", "reviewed")
+      },
+    )
+
+    expect message.contains("held/1 is being written") and is_held("reviewed")
+  })
+}
+
 test "an edit that's saved twice is held once, and reported both times" with scenarios {
   with_settings(() => {
     for _ in 0..2 { hold_edit("signature") }

@@ -73,7 +73,7 @@ fn repair_link(edit profiles: Store, path: Managed) {
   }
 
   // One that's still being written is neither filed nor held.
-  claim before rescue { exchange.check_closed(on_disk(path)) returned _ }
+  claim before rescue(_, _, stray) { exchange.check_whole(on_disk(path), stray) returned _ }
 
   // A stray is only replaced once that very version is in a profile, or held.
   claim before exchange.replace(_, replaced_path, side, seen, replacement) {
@@ -97,7 +97,7 @@ fn repair_link(edit profiles: Store, path: Managed) {
     }
     :file(stray) => {
       profiles.check_outside(path)
-      exchange.check_closed(on_disk(path))
+      exchange.check_whole(on_disk(path), stray)
       rescue(edit profiles, path, stray)
       exchange.replace(edit profiles, path, :outside, stray.version, :link)
     }
