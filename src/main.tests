@@ -365,6 +365,24 @@ test "a client may go back to an old default, and keep it" with scenarios {
   })
 }
 
+test "an assigned edit is the client's own, even if it's like an old default" with scenarios {
+  with_default(() => {
+    for command in ["switch globex", "switch acme", "default {mail} new"] { _ = succeed(command) }
+    save_by_rename(mail, "personal")
+    set_mode(mail, 0o644)
+    expect succeed("repair").starts_with("held")
+    for command in ["assign 1 globex", "switch globex"] { _ = succeed(command) }
+    expect seen_at(mail) == "personal"
+  })
+}
+
+test "an added file is the client's own, even if it used to follow the default" with scenarios {
+  with_default(() => {
+    for command in ["release {mail}", "add {mail}", "default {mail} new"] { _ = succeed(command) }
+    expect seen_at(mail) == "personal" and succeed("status").ends_with("own      {mail}\n")
+  })
+}
+
 test "a client can follow the default again" with scenarios {
   with_default(() => {
     save_by_rename(mail, "edit")
