@@ -856,9 +856,24 @@ type Step =
   | chmod(Where)
   | set_default(Where)
   | inherit(Where)
+  | add_again(Where, is_shared: Bool)
+  | assign(Where, Who, is_as_shown: Bool)
   | repair
 
 type Steps = List<Step> where it.size <= 14
+
+// Has a stray held, by dating the last switch after it, and changes it in review. Returns its
+// number.
+fn hold_version(path: Str, version: Version) -> Text {
+  _ = succeed("repair")
+  save_by_rename(path, "to review")
+  make_link("{store_folder}/current", "clients/{active_now()}/files")
+  _ = succeed("repair")
+  number: Text = succeed("review").cut(':').0
+  save_in_place("{store_folder}/held/{number}", version.bytes.utf8_lossy())
+  set_mode("{store_folder}/held/{number}", version.mode)
+  number
+}
 
 // The model knows nothing of links: an edit is simply the active client's.
 test "any use of the program matches a simple model" (steps: Steps) with scenarios {
@@ -897,6 +912,23 @@ test "any use of the program matches a simple model" (steps: Steps) with scenari
         :inherit(place) => {
           _ = succeed("inherit {place.path}")
           _ = own.swap_remove((active, place))
+        }
+        :add_again(place, is_shared) => {
+          shown = own.get((active, place)) else defaults.get(place) else continue
+          _ = succeed("release {place.path}")
+          _ = succeed(if is_shared { "add --shared {place.path}" } else { "add {place.path}" })
+          if is_shared {
+            defaults[place] = shown
+            _ = own.swap_remove((active, place))
+          } else {
+            own[(active, place)] = shown
+          }
+        }
+        :assign(place, who, is_as_shown) => {
+          shown = own.get((who, place)) else defaults.get(place) else fresh
+          edited = if is_as_shown { shown } else { fresh }
+          _ = succeed("assign {hold_version(place.path, edited)} {who.client}")
+          own[(who, place)] = edited
         }
         :repair => _ = succeed("repair")
       }
