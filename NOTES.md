@@ -26,7 +26,9 @@
 - A change of mode alone counts as an edit. Only the nine permission bits are kept.
 - The names `.oneclient-slot` and `.oneclient-draft` are reserved in each managed path's folder.
 - A client's version is its own as soon as its bytes or its mode differ from the copy of the default
-  that it was given. An edit that ends up exactly like that copy still follows the default.
+  that it was given. An edit that ends up exactly like that copy still follows the default, unless
+  a switch to that client or a repair saw it differ. What's added without `--shared`, or assigned,
+  is always its own.
 - A stray looks like another client's version if, of the lines that tell the two clients' versions
   apart, it has some of the other's and none of the active client's. Indentation doesn't count.
 - Deleting a link isn't an edit. The link comes back, and so do any missing folders above it.

@@ -95,6 +95,8 @@ pub fn add(arguments: [Text], is_shared: Bool) {
   if is_shared {
     for path, version in additions { profiles.save_default(path, version) }
     layers.mark_inherited(profiles, client, additions)
+  } else {
+    layers.mark_own(profiles, client, additions.keys())
   }
 
   profiles.change_state(state => state.managed.append(additions.keys()))
@@ -237,6 +239,7 @@ pub fn assign(number: Int, client: Client) {
   exchange.check_whole(file, held)
   repair_links(edit profiles)
   layers.put(edit profiles, client, path, layers.own(profiles, client, path)?.version, held.version)
+  layers.mark_own(profiles, client, [path])
   exchange.check_whole(file, held)  // If it has been saved again meanwhile, it stays held.
   profiles.forget_held(number)
   say("filed an edit of {path} with {client}")

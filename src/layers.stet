@@ -190,6 +190,13 @@ pub fn mark_inherited(profiles: Store, client: Client, copies: Map<Managed, Vers
   save_inherited(profiles, client, inherited)
 }
 
+// Makes the client's versions of these paths its own, even if they're like the copies it was given.
+pub fn mark_own(profiles: Store, client: Client, paths: [Managed]) {
+  var inherited = read_inherited(profiles, client)
+  for path in paths { inherited.set(path, []) }
+  save_inherited(profiles, client, inherited)
+}
+
 fn Inherited.set(edit self, path: Managed, copies: [Version?]) {
   claim every other: Managed {
     other == path or @given.get(other) == (old @given).get(other)

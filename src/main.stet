@@ -49,6 +49,7 @@ claim never uses layers.mark_inherited except [commands.inherit, commands.add]
 
 // Nothing else gives a client a version of its own, or forgets a held edit.
 claim never uses layers.put except [repair.rescue, commands.add, commands.assign]
+claim never uses layers.mark_own except [commands.add, commands.assign]
 claim never uses store.Store.forget_held except [commands.assign, commands.discard]
 
 // Switches all of your settings files from one client to another at once.
