@@ -395,6 +395,21 @@ test "a client can follow the default again" with scenarios {
   })
 }
 
+test "a version that was given up stays as the previous one while only copies are replaced"
+    with scenarios {
+  with_default(() => {
+    save_in_place(mail, "given up")
+    _ = succeed("inherit {mail}")
+    save_by_rename(mail, "first")
+    _ = succeed("repair")
+    expect read_file("{store_folder}/clients/acme/previous{mail}") == "given up"
+
+    save_by_rename(mail, "second")
+    _ = succeed("repair")
+    expect read_file("{store_folder}/clients/acme/previous{mail}") == "first"
+  })
+}
+
 test "a path whose folder has become a link into the store is left alone" with scenarios {
   with_clients(() => {
     folder = "/home/ann/.config/billing"
