@@ -174,6 +174,10 @@ pub fn refresh(edit profiles: Store, client: Client) {
 
 // Has the client follow the default again. Its own version is kept as its previous one.
 pub fn give_up_own(edit profiles: Store, client: Client, path: Managed) {
+  claim before Store.save_previous(_, owner, kept_path, kept) {
+    is_recorded(owner, kept_path, kept, as_copy: false)
+  }
+
   standing = standing_of(profiles, client, path, read_inherited(profiles, client))
   if standing.layer is :own and standing.present is some(version) {
     profiles.save_previous(client, path, version)
@@ -224,11 +228,23 @@ pub fn own(profiles: Store, client: Client, path: Managed) -> File? {
   versions.read(profiles.profile_file(client, path).path)
 }
 
+// Whether the client's record has been read, and gives this answer about `version`.
+spec fn is_recorded(client: Client, path: Managed, version: Version, as_copy: Bool) -> Bool {
+  any read_inherited(_, owner) returned record {
+    owner == client and record.was_given(path, version.fingerprint()) == as_copy
+  }
+}
+
 // Gives the client `version` in place of `seen`, which is kept as its previous version.
 pub fn put(edit profiles: Store, client: Client, path: Managed, seen: Version?, version: Version) {
   claim if succeeds { write returned _ }
   claim before write(_, owner, written_path, replaced, written) {
     (owner, written_path, replaced, written) == (client, path, seen, version)
+  }
+
+  // Only a version of the client's own takes the place of its previous one.
+  claim before Store.save_previous(_, owner, kept_path, kept) {
+    is_recorded(owner, kept_path, kept, as_copy: false)
   }
 
   claim before write {

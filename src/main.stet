@@ -52,6 +52,9 @@ claim never uses layers.put except [repair.rescue, commands.add, commands.assign
 claim never uses layers.mark_own except [commands.add, commands.assign]
 claim never uses store.Store.forget_held except [commands.assign, commands.discard]
 
+// Nothing else replaces a client's previous version.
+claim never uses store.Store.save_previous except [layers.put, layers.give_up_own]
+
 // Switches all of your settings files from one client to another at once.
 type Command =
   | new(client: Client)                  // create a client's profile
