@@ -235,7 +235,8 @@ spec fn is_recorded(client: Client, path: Managed, version: Version, as_copy: Bo
   }
 }
 
-// Gives the client `version` in place of `seen`, which is kept as its previous version.
+// Gives the client `version` in place of `seen`, which becomes its previous version if it's its
+// own.
 pub fn put(edit profiles: Store, client: Client, path: Managed, seen: Version?, version: Version) {
   claim if succeeds { write returned _ }
   claim before write(_, owner, written_path, replaced, written) {
@@ -250,13 +251,16 @@ pub fn put(edit profiles: Store, client: Client, path: Managed, seen: Version?, 
   claim before write {
     seen is none
       or seen == version
+      or (seen is some(replaced) and is_recorded(client, path, replaced, as_copy: true))
       or any Store.save_previous(_, owner, kept_path, kept) returned _ {
         (owner, kept_path) == (client, path) and seen == kept
       }
   }
 
   if seen is some(replaced) and replaced != version {
-    profiles.save_previous(client, path, replaced)
+    inherited = read_inherited(profiles, client)
+    given = inherited.given.get(path) else []
+    if not given.has(replaced.fingerprint()) { profiles.save_previous(client, path, replaced) }
   }
 
   write(edit profiles, client, path, seen, version)
