@@ -109,6 +109,12 @@ pub fn make_link(path: Str, target: Str) {
   })
 }
 
+pub fn move(from: Str, to: Str) {
+  main_host().edit_disk(disk => with Fs, Disk, FileInfo, FileControl = edit disk {
+    expect Fs.rename(:path(on_disk(from)), :path(on_disk(to))) is :done
+  })
+}
+
 pub fn delete(path: Str) {
   main_host().edit_disk(disk => with Fs, Disk, FileInfo, FileControl = edit disk {
     folder = io.Folder.open_to_edit(on_disk(names.folder_of(path)))

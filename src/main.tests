@@ -6,7 +6,7 @@ import server/scenarios {
 }
 import ./versions { Mode, Version }
 import ./helpers {
-  active_now, billing, delete, exists, is_link, mail, make_link, files_named, refusal,
+  active_now, billing, delete, exists, is_link, mail, make_link, move, files_named, refusal,
   save_by_rename, save_in_place, save_slowly, seen_at, set_mode, store_folder, succeed, sync_saves,
   version_at, version_of,
 }
@@ -437,6 +437,21 @@ test "a link at the draft's name doesn't lead a release to the default" with sce
     outcome = run_command("release {mail}")
     expect default_for(mail) == "personal"
     expect outcome.exit_code == 0 and not is_link(mail) and seen_at(mail) == "acme mail"
+  })
+}
+
+// As when settings are moved to a repository, and a link is left in their place.
+fn move_billing_folder() {
+  move("/home/ann/.config/billing", "/home/ann/dotfiles")
+  make_link("/home/ann/.config/billing", "/home/ann/dotfiles")
+}
+
+test "a file isn't added a second time after its folder has moved" with scenarios {
+  with_settings(() => {
+    move_billing_folder()
+    save_by_rename(billing, "acme edit")
+    expect succeed("add --shared {billing}").ends_with("{billing} is already managed\n")
+    expect files_named("{store_folder}/defaults") == []
   })
 }
 
