@@ -455,6 +455,24 @@ test "a file isn't added a second time after its folder has moved" with scenario
   })
 }
 
+test "every command finds a managed file by any name, after its folder has moved" with scenarios {
+  name = each(billing, "/home/ann/dotfiles/code", "../home/ann/.config/billing/code")
+  (command, report) = each(
+    ("add {name}", "{billing} is already managed"),
+    ("default {name} new", "changed the default for {billing}"),
+    ("inherit {name}", "acme now follows the default for {billing}"),
+    ("release {name}", "no longer managing {billing}"),
+  )
+
+  with_settings(() => {
+    write_file("new", "new default")
+    move_billing_folder()
+    if each(true, false) { save_by_rename(billing, "acme edit") }
+    expect succeed(command).ends_with("{report}\n")
+    expect succeed("switch globex").ends_with("now working for globex\n")
+  })
+}
+
 test "a client that lacks a file can create it through the link" with scenarios {
   with_clients(() => {
     write_file(billing, "acme code")
