@@ -22,7 +22,8 @@
    replaces a client's own version.
 
 ## Other rules that a user would notice
-- Only regular files are managed, each by its path with the links in its folders resolved.
+- Only regular files are managed, each by its path with the links in its folders resolved. If its
+  folder is later moved and a link left in its place, it keeps that path, and either name finds it.
 - A change of mode alone counts as an edit. Only the nine permission bits are kept.
 - The names `.oneclient-slot` and `.oneclient-draft` are reserved in each managed path's folder.
 - A client's version is its own as soon as its bytes or its mode differ from the copy of the default

@@ -80,7 +80,7 @@ pub fn add(arguments: [Text], is_shared: Bool) {
 
   var profiles = store.open()
   client = required_client()
-  paths = arguments.map(argument => resolve(argument))
+  paths = arguments.map(argument => resolve(profiles, argument))
   var additions = Map<Managed, Version>()
   for path in paths {
     invariant every added, version in additions { is_addition(added, version) }
@@ -124,10 +124,20 @@ fn read_addition(profiles: Store, path: Managed) -> Version {
 }
 
 // Gives a file one spelling, by resolving its folder but not its own name, which may be our link.
-fn resolve(argument: Str) -> Managed {
+// A managed file keeps the spelling that it was added with, even if its folder has moved since.
+fn resolve(profiles: Store, argument: Str) -> Managed {
   folder = io.real_path(on_disk(names.folder_of(argument)))
-  Managed.of(names.join(folder, names.file_name_of(argument)))
-    else fail problem("{argument} doesn't name a file")
+  name = names.file_name_of(argument)
+  path = Managed.of(names.join(folder, name)) else fail problem("{argument} doesn't name a file")
+  if profiles.state.managed.has(path) { return path }
+  for managed in profiles.state.managed {
+    if names.file_name_of(managed) == name
+        and io.is_same_file(on_disk(names.folder_of(managed)), on_disk(folder)) {
+      return managed
+    }
+  }
+
+  path
 }
 
 pub fn set_default(argument: Str, source: Path) {
@@ -190,7 +200,7 @@ pub fn release(argument: Str) {
 // The path's folder may be gone, so it's first tried as it's written.
 fn find_managed(profiles: Store, argument: Str) -> Managed {
   if Managed.of(argument) is some(path) and profiles.state.managed.has(path) { return path }
-  path = resolve(argument)
+  path = resolve(profiles, argument)
   if not profiles.state.managed.has(path) { fail problem("{path} isn't managed") }
   path
 }
