@@ -528,6 +528,19 @@ test "a released path that's added again loses no client's version" with scenari
   })
 }
 
+const app = "/home/ann/.app"
+
+test "a path isn't added below a file that another client still has" with scenarios {
+  with_clients(() => {
+    write_file(app, "acme app")
+    for command in ["add {app}", "release {app}", "switch globex"] { _ = succeed(command) }
+    delete(app)
+    write_file("{app}/rc", "globex app")
+    expect refusal("add {app}/rc")
+      .starts_with("{store_folder}/clients/acme/files{app} is in the way")
+  })
+}
+
 test "releasing a path that blocks the switch lets it go ahead" with scenarios {
   with_settings(() => {
     make_link(mail, "/etc/mailrc")
