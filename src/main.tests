@@ -541,6 +541,38 @@ test "a path isn't added below a file that another client still has" with scenar
   })
 }
 
+test "whatever a released path left is named if it's in the way, until it's moved" with scenarios {
+  (released, added): (Text, Text) = each((app, "{app}/a/rc"), ("{app}/a/rc", app))
+  layer = each("defaults", "clients/acme/files", "clients/globex/files", "clients/globex/previous")
+  with_clients(() => {
+    write_file("{store_folder}/{layer}{released}", "left over")
+    write_file(added, "new")
+    obstacle = "{store_folder}/{layer}{app}"
+    expect refusal("add {added}").starts_with("{obstacle} is in the way")
+    expect succeed("status") == "* acme\n  globex\n"
+
+    move(obstacle, "/home/ann/old")
+    for command in ["add {added}", "switch globex"] { _ = succeed(command) }
+    for text in ["one", "two"] {
+      save_by_rename(added, text)
+      expect succeed("repair").starts_with("filed")
+    }
+  })
+}
+
+test "a released path's held edit isn't assigned in a managed path's way" with scenarios {
+  with_settings(() => {
+    hold_edit("signature")
+    _ = succeed("release {mail}")
+    delete(mail)
+    for client in ["acme", "globex"] { delete("{store_folder}/clients/{client}/files{mail}") }
+    write_file("{mail}/rc", "acme mail")
+    for command in ["add {mail}/rc", "new initech"] { _ = succeed(command) }
+    expect refusal("assign 1 initech").contains("is in the way")
+    expect is_held("globex mail\nsignature")
+  })
+}
+
 test "releasing a path that blocks the switch lets it go ahead" with scenarios {
   with_settings(() => {
     make_link(mail, "/etc/mailrc")
