@@ -43,4 +43,5 @@
 - A file that's open for writing can't be added, released or assigned. A save that races with a
   release is held.
 - A released path's versions and default stay in the store, and apply again if it's added again.
+  A path above or below it can't be added until they've been moved away by hand.
 - A command waits while another is running, except for `current`.

@@ -113,7 +113,7 @@ fn read_addition(profiles: Store, path: Managed) -> Version {
     fail problem("{path} is oneclient's own")
   }
 
-  versions.despite_editors(() => match versions.look(on_disk(path)) {
+  version = versions.despite_editors(() => match versions.look(on_disk(path)) {
     :file(file) => {
       exchange.check_whole(on_disk(path), file)
       file.version
@@ -121,6 +121,9 @@ fn read_addition(profiles: Store, path: Managed) -> Version {
     :missing => fail io.error(on_disk(path), :missing)
     :link(_) | :other => fail problem("{path} isn't a regular file")
   })
+
+  profiles.check_room(path)
+  version
 }
 
 // Gives a file one spelling, by resolving its folder but not its own name, which may be our link.
@@ -244,6 +247,7 @@ pub fn assign(number: Int, client: Client) {
   var profiles = store.open()
   check_known(profiles, client)
   path = held_path(profiles, number)
+  profiles.check_room(path)
   file = profiles.held_file(number).path
   held = versions.read(file) else fail io.error(file, :missing)
   exchange.check_whole(file, held)

@@ -67,6 +67,8 @@ pub fn Store.change_state(edit self, change: fn(edit State)) {
 
 fn profile_folder(client: Client) -> Text { "clients/{client}/files" }
 
+fn previous_name(client: Client, path: Managed) -> Text { "clients/{client}/previous{path}" }
+
 // Whatever the names are, following a managed path's link through `current` never climbs out of the
 // client's profile. So an editor that saves through it can't reach the defaults.
 pub proof fn link_stays_in_profile(client: Client, path: Managed) {
@@ -109,6 +111,35 @@ pub fn Store.contains(self, path: Managed) -> Bool {
 
 pub fn Store.check_outside(self, path: Managed) {
   if @contains(path) { fail problem("{path} is inside oneclient's own folder") }
+}
+
+// A released path's versions stay in the store, where one of them may have the name that this path
+// needs for a folder, or their folder the name that it needs for a file.
+pub fn Store.check_room(self, path: Managed) {
+  var places: List<Text> = ["defaults{path}"]
+  for client in @state.clients {
+    places.append(["{profile_folder(client)}{path}", previous_name(client, path)])
+  }
+
+  for place in places {
+    if @obstacle_to(place) is some(obstacle) {
+      fail problem("{obstacle} is in the way of {path}: if a released path left it, move it away")
+    }
+  }
+}
+
+fn Store.obstacle_to(self, file: Str) -> Path? {
+  var name: Text = file
+  while name != "." {
+    if file_details.metadata(@inside(name), follow: false) is some(found) {
+      needs_folder = name != file
+      return if (found.kind is :folder) == needs_folder { none } else { @inside(name) }
+    }
+
+    name = names.folder_of(name)
+  }
+
+  none
 }
 
 // What the link at a managed path holds. It's the same for every client.
@@ -154,7 +185,7 @@ pub fn Store.save_default(self, path: Managed, version: Version) {
 }
 
 pub fn Store.save_previous(self, client: Client, path: Managed, version: Version) {
-  @save("clients/{client}/previous{path}", version)
+  @save(previous_name(client, path), version)
 }
 
 pub fn Store.sync_client(self, client: Client) { io.sync_tree(@inside("clients/{client}")) }
