@@ -2,9 +2,25 @@
 
 ## Open questions about the spec
 - **When is an edit "made" if the editor was opened under one client and saved under the next?**
-  We go by the save. But a stray file that looks like another client's version is held, since
-  filing it would mix two clients. A save that goes *through* the link is not a stray edit, and
-  lands with the client who is active at that moment.
+  We go by the save, though a stray that looks like another client's version is held. That leaves
+  two ways for one client's settings to reach another:
+  - A save that goes *through* the link is not a stray edit. It overwrites the version of the
+    client who is active at that moment, with no message, and no copy is kept. The alternative is
+    to copy each profile at the switch, and judge every changed file as we do a stray.
+  - "Looks like" misses a buffer whose edit changed every line that gave it away, as in one-line
+    JSON, or added a line of the active client's. It's filed, and the old version is kept as the
+    previous one. The alternative is to hold many more ordinary edits.
+- **Should `add` refuse to replace a version that the client already has?** If you release a path
+  under one client and add it under the next, the first one's file becomes the second's, whose own
+  is kept as its previous version. With `--shared`, an old default is replaced with no copy kept.
+- **Should the store be movable?** If it's moved and a link left in its place, every path still
+  works but is `blocked`, and `release` leaves a link that goes on following switches. Deleting the
+  links and running `repair` mends that. We could accept any link that reaches `current`.
+- **Should `release` forget a path that it can't read,** as in a folder that you may not enter? It
+  fails, since our link may still be there, and so do `status` and every switch until that's mended.
+- **Must rule 3 hold against links into defaults/?** One that you put in a profile, or that replaces
+  a managed path's folder in the middle of a repair, can lead that repair to replace a default. We
+  take it that you wouldn't make one. The alternative is to work through open folders, not names.
 - **Does "layered" mean by file or by line?** By file. A client either has its own version of a
   file or gets the default.
 - **Is a killed switch finished or undone?** Neither is needed: it has flipped the link or it
@@ -42,6 +58,7 @@
   exits with 1.
 - A file that's open for writing can't be added, released or assigned. A save that races with a
   release is held.
+- Releasing a path that isn't linked leaves it as it is, even if it's missing.
 - A released path's versions and default stay in the store, and apply again if it's added again.
   A path above or below it can't be added until they've been moved away by hand.
 - A command waits while another is running, except for `current`.

@@ -64,7 +64,8 @@ client's own version, the old one is kept in clients/NAME/previous/ until the ne
 ## What it can't do
 - A program that has already read its settings keeps them, so restart it after a switch.
 - If you leave an editor open across a switch and it saves *through* the link, that's an edit for
-  the new client. Only a save that replaces the link can be caught and held.
+  the new client, and overwrites its version with no copy kept. Only a save that replaces the link
+  can be caught and held.
 - A link that's replaced in the instant before the flip shows the old client's edit until the
   repair that follows. If the switch is killed just then, that lasts until the next repair.
 - It needs file systems that can swap two names in one step, as ext4, XFS, Btrfs and tmpfs can and
@@ -92,11 +93,13 @@ a kill or another program does between two of its steps. Those are tested.
 - Proved: `assign` files the edit with that number, for its own path, with the client named, and
   forgets it only after that. `assign` and `discard` forget no other edit.
 - Only tested: reading the active client's name from the link, and a file's time of creation.
-  "Looks like" is a guess from the lines, and misses a copy that has a line of the active client's.
+  "Looks like" is a guess from the lines. It misses a copy that has a line of the active client's,
+  or whose edit changed every line that gave it away.
 
 **The defaults**
 - Proved: only `default` and `add --shared` save a default. The first saves the file that you named,
-  and the second only files that weren't managed.
+  and the second only files whose paths weren't managed. Knowing a managed file by another of its
+  names is only tested.
 - Proved: no other write reaches the defaults. Apart from the flip and making missing folders, each
   goes through src/writes.stet, to a name in the store that isn't under defaults/, or to one in a
   managed path's folder.
@@ -107,26 +110,33 @@ a kill or another program does between two of its steps. Those are tested.
 
 **No edit is lost**
 - Proved: a file is only taken as read if its time of change was the same before and after. A stray
-  is left alone if the system says that it's open for writing.
+  is left alone if the system says that it's open for writing, or if it has changed since it was
+  read. Unless you're root, the system can't tell that another user's file is open.
 - Proved: when a managed path or a client's version is swapped for another, a record is saved first.
   The file that comes out is held unless it has the mode and the SHA-256 of the version that was
-  expected there, or of its replacement.
+  expected there, or of its replacement. If it's our link that comes out, the same goes for the
+  version that it led to.
+- Proved: a client's own version is saved as its previous one before a filed, added or assigned edit
+  replaces it. Nothing that's recorded as a copy of a default is saved there.
 - Proved: a new version is synced before it's renamed into place, and a swap before the file that
   came out is removed.
 - Only tested: that those steps add up to losing nothing after a race, a kill or a power cut, that
-  `inherit` keeps the version that it gives up, and what `release` leaves behind.
+  `inherit` keeps the version that it gives up, what `release` leaves behind, and that `add`,
+  `assign` and `release` refuse a file that's being written.
+- Not covered: a change to a held edit's file in the last instant of the `assign` that removes it.
 
 **Layers**
 - Proved: handing out defaults never replaces or removes what it found to be a client's own version,
   nor records one as a copy of a default. A version is the client's own unless its mode and its
   SHA-256 are both recorded as those of a copy.
-- Only tested: that every client does get the new default, and what `inherit` and `add --shared`
-  record.
+- Only tested: that every client does get the new default, and what `inherit`, `add` and `assign`
+  record as a copy or as the client's own.
 
 Tested on a simulated machine: an editor's save, with and without a kill, before every file
-operation of a switch and of a change of default; a `chmod` likewise, in a repair and a change of
-default; kills, power cuts and disk faults; two runs at once; and generated sequences of commands
-and edits, for three clients, against a simple model.
+operation of `switch`, `default`, `add`, `release` and `assign`; a `chmod` likewise, in a repair and
+a change of default; a slow save that ends at any stage of `repair`, `add` or `assign`; kills, power
+cuts and disk faults; two runs at once; and generated sequences of commands and edits, for three
+clients, against a simple model.
 
 Tested with the built program: real editors and open files, a reader that watches for mixed clients
 during switches, SIGKILL at each system call that changes a name (where strace is installed), and
