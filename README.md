@@ -116,8 +116,8 @@ a kill or another program does between two of its steps. Those are tested.
   The file that comes out is held unless it has the mode and the SHA-256 of the version that was
   expected there, or of its replacement. If it's our link that comes out, the same goes for the
   version that it led to.
-- Proved: a client's own version is saved as its previous one before a filed, added or assigned edit
-  replaces it. Nothing that's recorded as a copy of a default is saved there.
+- Proved: before an edit is filed, added or assigned, the version that it's to replace is saved as
+  the client's previous one, if and only if it isn't recorded as a copy of a default.
 - Proved: a new version is synced before it's renamed into place, and a swap before the file that
   came out is removed.
 - Only tested: that those steps add up to losing nothing after a race, a kill or a power cut, that

@@ -185,6 +185,8 @@ pub fn Store.save_default(self, path: Managed, version: Version) {
 }
 
 pub fn Store.save_previous(self, client: Client, path: Managed, version: Version) {
+  claim if succeeds { is_saved(previous_name(client, path), version) }
+
   @save(previous_name(client, path), version)
 }
 
